@@ -1,0 +1,13 @@
+# Notes
+
+## Open questions
+- **Is this how a period goes?** The spec doesn't say, so the program uses Buzacott's model of a paced line. A working station gets through one cart a period, and can hand its work straight to a neighbor that's working too. Only a station that worked can stop. If the stations differ in speed, or can park a finished cart on the bench, the real line's numbers will differ.
+- **What is a repair improvement?** Here it's one station's average repair taking 10% less time, or any other share that the planner gives. Its worth is the output that it adds with the recommended placement kept as it is.
+
+## Rules that must always hold
+1. In the long run, exactly as many carts pass through each station as through every other.
+2. No waiting area ever holds more carts than it has space for.
+3. Each station's working, broken, blocked and starved shares total exactly one.
+4. No placement that fits the room has a higher output than the recommended one, which fits it too.
+5. No station's quicker repair adds more output than the one that's called worth the most.
+6. Every figure is the line's exact long-run value. It's rounded only to be printed, never to be compared.

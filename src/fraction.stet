@@ -1,0 +1,113 @@
+// Exact fractions of any size that are zero or more.
+import big { Nat }
+
+// A Fraction isn't kept in lowest terms, since reducing thousands of digits is slow. So use
+// `compare` to ask whether two are equal.
+pub data Fraction { numerator: Nat, denominator: Nat } where not denominator.is_zero()
+
+pub fn Fraction.new(numerator: u64, denominator: u64) -> Fraction {
+  require denominator > 0
+
+  Fraction { numerator: Nat.from_u64(numerator), denominator: Nat.from_u64(denominator) }
+}
+
+// Reads a decimal, a percentage or a ratio, such as 0.05, 5% or 1/20.
+pub fn parse(text: Str) -> Fraction? {
+  if text.cut('/') is (above, some(below)) {
+    denominator = try Nat.parse_decimal(below)
+    if denominator.is_zero() { return none }
+    return Fraction { numerator: try Nat.parse_decimal(above), denominator }.reduced()
+  }
+
+  if text.strip_suffix("%") is some(percent) {
+    return (try parse_decimal(percent)).times(Fraction(1, 100)).reduced()
+  }
+
+  (try parse_decimal(text)).reduced()
+}
+
+fn parse_decimal(text: Str) -> Fraction? {
+  (whole, after_point) = text.cut('.')
+  places = after_point else ""
+  numerator = try Nat.parse_decimal("{whole}{places}")
+  Fraction { numerator, denominator: Nat.from_u64(10).pow(places.size) }
+}
+
+pub fn Fraction.is_zero(self) -> Bool { @numerator.is_zero() }
+
+pub spec fn Fraction.is_at_most(self, other: Fraction) -> Bool {
+  @numerator.value() * other.denominator.value() <= other.numerator.value() * @denominator.value()
+}
+
+// Returns -1, 0 or 1, as this is less than, equal to or greater than `other`.
+pub fn Fraction.compare(self, other: Fraction) -> Int {
+  claim (result <= 0) == @is_at_most(other)
+  claim (result >= 0) == other.is_at_most(self)
+
+  @numerator.mul(other.denominator).compare(other.numerator.mul(@denominator))
+}
+
+pub fn Fraction.times(self, other: Fraction) -> Fraction {
+  Fraction {
+    numerator: @numerator.mul(other.numerator),
+    denominator: @denominator.mul(other.denominator),
+  }
+}
+
+pub fn Fraction.divided_by(self, divisor: Fraction) -> Fraction {
+  require not divisor.is_zero()
+
+  @times(Fraction { numerator: divisor.denominator, denominator: divisor.numerator })
+}
+
+// Returns none if `other` is larger.
+pub fn Fraction.minus(self, other: Fraction) -> Fraction? {
+  numerator = try @numerator.mul(other.denominator).checked_sub(other.numerator.mul(@denominator))
+  Fraction { numerator, denominator: @denominator.mul(other.denominator) }
+}
+
+pub fn Fraction.reduced(self) -> Fraction {
+  common = @numerator.gcd(@denominator)
+  Fraction { numerator: quotient(@numerator, common), denominator: quotient(@denominator, common) }
+}
+
+fn quotient(dividend: Nat, divisor: Nat) -> Nat {
+  (dividend.div_rem(divisor) else panic("a denominator and its factors aren't zero")).quotient
+}
+
+// Writes the fraction in lowest terms, as in 3/4, or as a whole number if it is one.
+pub fn Fraction.exact(self) -> Text {
+  Fraction { numerator, denominator } = @reduced()
+  if denominator == Nat.from_u64(1) { "{numerator}" } else { "{numerator}/{denominator}" }
+}
+
+// Writes the nearest decimal that has this many places. A half is rounded up.
+pub fn Fraction.decimal(self, places: Size) -> Text {
+  require places > 0
+
+  scaled = @numerator.mul(Nat.from_u64(10).pow(places))
+  rounded = quotient(scaled.add(@denominator.shr(1)), @denominator)
+  digits = rounded.decimal().pad_start(places + 1, '0')
+  "{digits[..digits.size - places]}.{digits[digits.size - places..]}"
+}
+
+pub fn Fraction.percent(self) -> Text { "{@times(Fraction(100, 1)).decimal(2)}%" }
+
+// Returns the position of the greatest value, or of the first if several tie.
+pub fn find_greatest(values: [Fraction]) -> Size {
+  require values.size > 0
+  claim result < values.size
+  claim every value in values { value.is_at_most(values[result]) }
+  claim every earlier in 0..result { not values[result].is_at_most(values[earlier]) }
+
+  var best: Size = 0
+  for at, value in values {
+    invariant best < values.size
+    invariant every seen in 0..at { values[seen].is_at_most(values[best]) }
+    invariant every earlier in 0..best { not values[best].is_at_most(values[earlier]) }
+
+    if value.compare(values[best]) > 0 { best = at }
+  }
+
+  best
+}

@@ -1,0 +1,36 @@
+type Denominator = u16 where it > 0
+
+test "a number can be a decimal, a percentage or a ratio" {
+  expect parse(each("0.05", ".050", "5%", "5.0%", "1/20", "2/40")) == Fraction(1, 20)
+  expect parse("0") == Fraction(0, 1)
+  expect parse("1") == Fraction(1, 1)
+}
+
+test "anything else is refused" {
+  expect parse(each("", ".", "%", "-0.1", "1/0", "1/", "/2", "1/2/3", "1/2%", "0.1.2", "1e-3"))
+    is none
+}
+
+test "an exact fraction reads back as the same number" (numerator: u16, denominator: Denominator) {
+  value = Fraction(numerator, denominator)
+  expect parse(value.exact()) is some(read_back) and read_back.compare(value) == 0
+}
+
+test "a decimal is within half of its last place" (numerator: u16, denominator: Denominator) {
+  hundredths = Fraction(numerator, denominator).decimal(2).replace(".", "").to_int()
+  expect hundredths is some(n) and 2 * (n * denominator - 100 * Int(numerator)).abs() <= denominator
+}
+
+expect Fraction(6, 8).exact() == "3/4"
+expect Fraction(0, 8).exact() == "0"
+expect Fraction(1, 8).decimal(2) == "0.13"
+expect Fraction(999, 1000).decimal(2) == "1.00"
+expect Fraction(2, 3).percent() == "66.67%"
+
+expect Fraction(1, 2).minus(Fraction(1, 3)) == Fraction(1, 6)
+expect Fraction(1, 3).minus(Fraction(1, 2)) is none
+expect Fraction(1, 2).divided_by(Fraction(3, 5)) == Fraction(5, 6)
+
+test "the first of the greatest values is found" {
+  expect find_greatest([Fraction(1, 3), Fraction(2, 4), Fraction(1, 2), Fraction(0, 1)]) == 1
+}

@@ -11,3 +11,6 @@
 4. No placement that fits the room has a higher output than the recommended one, which fits it too.
 5. No station's quicker repair adds more output than the one that's called worth the most.
 6. Every figure is the line's exact long-run value. It's rounded only to be printed, never to be compared.
+
+## Other rules
+- A station that has neither work to do nor room to put it counts as starved.

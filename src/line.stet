@@ -1,0 +1,114 @@
+// What happens on the line in one period.
+//
+// Stations are numbered in the order that work passes through them, and waiting area `n` lies
+// between stations `n` and `n + 1`. Throughout the program, `spaces` is a placement of the room:
+// the number of carts that each waiting area can hold.
+import big { Nat }
+import ./fraction { Fraction }
+
+pub type Chance = Fraction where it.numerator.compare(it.denominator) <= 0
+
+pub data Station {
+  name: Text,
+  stop: Chance,     // that it's broken after a period of work
+  restart: Chance,  // that it's repaired after a period of being broken
+} where not restart.is_zero()
+
+pub type Activity = working | broken | blocked | starved
+
+// The line at the start of a period: the carts in each waiting area, and each station's condition.
+pub data State { waiting: List<Int>, is_broken: List<Bool> }
+  where is_broken.size == waiting.size + 1
+
+// The line starts with no carts waiting and no station broken.
+pub fn State.new(area_count: Size) -> State {
+  State { waiting: List.filled(area_count, 0), is_broken: List.filled(area_count + 1, false) }
+}
+
+pub spec fn State.fits(self, spaces: [Size]) -> Bool {
+  @waiting.size == spaces.size
+    and every area in 0..spaces.size { 0 <= @waiting[area] <= spaces[area] }
+}
+
+// There are only empty waiting areas between this station and a broken one upstream.
+fn State.lacks_work(self, station: Size) -> Bool {
+  station > 0
+    and @waiting[station - 1] == 0
+    and (@is_broken[station - 1] or @lacks_work(station - 1))
+}
+
+// There are only full waiting areas between this station and a broken one downstream.
+fn State.lacks_room(self, spaces: [Size], station: Size) -> Bool {
+  station < spaces.size
+    and @waiting[station] == spaces[station]
+    and (@is_broken[station + 1] or @lacks_room(spaces, station + 1))
+}
+
+pub fn State.activity(self, spaces: [Size], station: Size) -> Activity {
+  if @is_broken[station] { return :broken }
+  if @lacks_work(station) { return :starved }
+  if @lacks_room(spaces, station) { return :blocked }
+  :working
+}
+
+// The number of carts that a station gets through in this period.
+pub fn State.carts_done(self, spaces: [Size], station: Size) -> Int {
+  if @activity(spaces, station) is :working { 1 } else { 0 }
+}
+
+fn State.waiting_after(self, spaces: [Size]) -> List<Int> {
+  var after = List<Int>()
+  for area, carts in @waiting {
+    after.push(carts + @carts_done(spaces, area) - @carts_done(spaces, area + 1))
+  }
+
+  after
+}
+
+// The odds on a station's condition in the next period.
+data Odds { broken: Nat, sound: Nat }
+
+fn Station.odds_after(self, activity: Activity) -> Odds {
+  match activity {
+    :working => Odds { broken: @stop.numerator, sound: ways_against(@stop) }
+    :broken => Odds { broken: ways_against(@restart), sound: @restart.numerator }
+    :blocked | :starved => Odds { broken: Nat.zero(), sound: Nat.from_u64(1) }
+  }
+}
+
+fn ways_against(chance: Chance) -> Nat {
+  chance.denominator.checked_sub(chance.numerator) else panic("a chance is at most one")
+}
+
+// A way that a period can end. Its chance is its weight over the total of that period's weights.
+pub data Outcome { state: State, weight: Nat }
+
+// Returns every way that this period can end, apart from those that have no chance.
+pub fn State.outcomes(self, stations: [Station], spaces: [Size]) -> List<Outcome> {
+  require stations.size == spaces.size + 1
+
+  after_work = State { waiting: @waiting_after(spaces), is_broken: @is_broken }
+  var outcomes: List<Outcome> = [Outcome { state: after_work, weight: Nat.from_u64(1) }]
+  for at, station in stations {
+    outcomes = split_on_station(outcomes, at, station.odds_after(@activity(spaces, at)))
+  }
+
+  outcomes
+}
+
+// Splits each outcome in two, by whether this station is broken afterward.
+fn split_on_station(outcomes: [Outcome], station: Size, odds: Odds) -> List<Outcome> {
+  var split = List<Outcome>()
+  for outcome in outcomes {
+    if not odds.sound.is_zero() { split.push(outcome.branch(station, false, odds.sound)) }
+    if not odds.broken.is_zero() { split.push(outcome.branch(station, true, odds.broken)) }
+  }
+
+  split
+}
+
+fn Outcome.branch(self, station: Size, is_broken: Bool, ways: Nat) -> Outcome {
+  var state = @state
+  state.is_broken[station] = is_broken
+  Outcome { state, weight: @weight.mul(ways) }
+}

@@ -7,3 +7,17 @@ pub fn station(stop: Str, restart: Str) -> Station {
 }
 
 pub fn number(text: Str) -> Fraction { fraction.parse(text) else panic("the test gave a number") }
+
+pub fn furniture_line() -> List<Station> {
+  [station("2%", "25%"), station("5%", "20%"), station("1%", "50%"), station("3%", "30%")]
+}
+
+// Chances come in quarters, so that ties, certainties and stations that never stop are all common.
+pub type StopQuarters = u8 where it <= 4
+pub type RestartQuarters = u8 where 1 <= it <= 4
+pub data DrawnLine { quarters: [(StopQuarters, RestartQuarters); 4], has_fourth: Bool }
+
+pub fn DrawnLine.stations(self) -> List<Station> {
+  used = @quarters[..if @has_fourth { 4 } else { 3 }]
+  used.map(((stop, restart)) => station("{stop}/4", "{restart}/4"))
+}

@@ -1,0 +1,61 @@
+import ./plain_model
+import ./samples { DrawnLine, station }
+
+fn Performance.exact_shares(self, at: Size) -> Text {
+  Activity.all.map(activity => @share(at, activity).exact()).join(" ")
+}
+
+test "a line that never stops finishes a cart every period" {
+  expect solve(List.filled(4, station("0", "1/2")), [1, 0, 2]).output().exact() == "1"
+}
+
+test "a lone unreliable sander blocks the cutters and starves the finishers, whatever the space" {
+  stations = [station("0", "1"), station("1/10", "1/2"), station("0", "1")]
+  solved = solve(stations, [each(0, 3), each(0, 3)])
+  expect solved.exact_shares(0) == "5/6 0 1/6 0"
+  expect solved.exact_shares(1) == "5/6 1/6 0 0"
+  expect solved.exact_shares(2) == "5/6 0 0 1/6"
+}
+
+// After a period of work, the line loses one period unless all three carry on, which they do with a
+// chance of 1/8. So a cart takes 1 + 7/8 periods.
+test "with no space and repairs of one period, any stop costs the whole line a period" {
+  expect solve(List.filled(3, station("1/2", "1")), [0, 0]).output().exact() == "8/15"
+}
+
+test "a chance far too small for a float still counts" {
+  zeros = "0".repeat(400)
+  stations = [station("1/1{zeros}0", "1"), station("0", "1"), station("0", "1")]
+  expect solve(stations, [1, 1]).output().exact() == "1{zeros}0/1{zeros}1"
+}
+
+type Space = Size where it <= 2
+
+test "every share agrees with the plain model" (drawn: DrawnLine, drawn_spaces: [Space; 3]) {
+  set_time_limit(120s)
+  stations = drawn.stations()
+  spaces = drawn_spaces[..stations.size - 1].map(space => Size(space))
+  solved = solve(stations, spaces)
+  for at, expected in plain_model.shares(stations, spaces) {
+    for activity in Activity.all {
+      expect (plain_model.float(solved.share(at, activity)) - expected[Int(activity)]).abs() < 1e-9
+    }
+  }
+}
+
+// These are exact, and the solver relies on neither.
+test "stops equal restarts, and a reversed line has the same output" (
+  drawn: DrawnLine,
+  drawn_spaces: [Space; 3],
+) {
+  set_time_limit(120s)
+  stations = drawn.stations()
+  spaces = drawn_spaces[..stations.size - 1].map(space => Size(space))
+  solved = solve(stations, spaces)
+  for at, bench in stations {
+    stops = solved.share(at, :working).times(bench.stop)
+    expect stops.compare(solved.share(at, :broken).times(bench.restart)) == 0
+  }
+
+  expect solve(stations.reversed(), spaces.reversed()).output().compare(solved.output()) == 0
+}

@@ -1,0 +1,44 @@
+import ./samples { DrawnLine, station }
+
+expect "{placements(2, 2)}" == "[[0, 2], [1, 1], [2, 0]]"
+expect "{placements(3, 0)}" == "[[0, 0, 0]]"
+expect placements(3, 6).size == 28
+
+test "the room goes between the stations that stop" {
+  shaky = station("1/10", "1/2")
+  steady = station("0", "1")
+  expect survey([shaky, shaky, steady], 3).recommended.spaces == [3, 0]
+  expect survey([steady, shaky, shaky, steady], 3).recommended.spaces == [0, 3, 0]
+}
+
+test "equal stations share the room equally, and an odd space goes downstream" {
+  stations = List.filled(3, station("1/10", "1/2"))
+  expect survey(stations, 4).recommended.spaces == [2, 2]
+  expect survey(stations, 3).recommended.spaces == [1, 2]
+}
+
+test "room that adds nothing is left unused" {
+  stations = [station("0", "1"), station("1/10", "1/2"), station("0", "1")]
+  expect survey(stations, 3).recommended.spaces == [0, 0]
+}
+
+test "a difference far too small to print decides the placement" {
+  usual = station("0.1", "1/2")
+  worse = station("0.100000000000000000000000000001", "1/2")
+  expect survey([worse, usual, usual], 1).recommended.spaces == [1, 0]
+  expect survey([usual, usual, worse], 1).recommended.spaces == [0, 1]
+}
+
+type SmallRoom = Size where it <= 3
+
+test "nothing that fits beats the recommended placement" (drawn: DrawnLine, room: SmallRoom) {
+  set_time_limit(120s)
+  stations = drawn.stations()
+  best = survey(stations, room).recommended
+  expect best.spaces.sum() <= room
+  for code in 0..4.pow(stations.size - 1) {
+    spaces = List.filled_by(stations.size - 1, area => Size(code / 4.pow(area) % 4))
+    if spaces.sum() > room { continue }
+    expect performance.solve(stations, spaces).output().compare(best.output()) <= 0
+  }
+}

@@ -15,3 +15,4 @@
 ## Other rules
 - A station that has neither work to do nor room to put it counts as starved.
 - Among placements with exactly the same output, the one that uses the fewest spaces is recommended, and then the one that has them furthest downstream.
+- If several stations' quicker repairs add exactly the same output, the one furthest upstream is named. If none adds any, none is named.

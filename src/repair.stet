@@ -1,0 +1,37 @@
+// Finds the station where quicker repairs would add the most output.
+import parallel
+import ./fraction { Fraction }
+import ./line { Chance, Station }
+import ./performance { Performance }
+
+// One station's improved chance of restarting, and the line's output if only that one improves.
+pub data Trial { restart: Chance, output: Fraction }
+
+pub data Advice {
+  trials: List<Trial>,  // one for each station
+  best_station: Size?,  // none if no trial adds any output
+}
+
+// `cut` is the share of a station's average repair time that would be saved.
+pub fn advise(stations: [Station], current: Performance, cut: Chance) -> Advice {
+  require stations.size == current.spaces.size + 1
+
+  trials = parallel.filled_by(stations.size, at => try_repair(stations, current.spaces, at, cut))
+  best = fraction.find_greatest(trials.map(trial => trial.output))
+  helps = trials[best].output.compare(current.output()) > 0
+  Advice { trials, best_station: if helps { best } else { none } }
+}
+
+fn try_repair(stations: [Station], spaces: [Size], at: Size, cut: Chance) -> Trial {
+  restart = quicker(stations[at].restart, cut)
+  var improved = copy stations
+  improved[at].restart = restart
+  Trial { restart, output: performance.solve(improved, spaces).output() }
+}
+
+// A repair lasts 1 / restart periods on average, and can't take less than one.
+fn quicker(restart: Chance, cut: Chance) -> Chance {
+  one = Fraction(1, 1)
+  kept = one.minus(cut) else panic("a chance is at most one")
+  if restart.compare(kept) >= 0 { one } else { restart.divided_by(kept).reduced() }
+}

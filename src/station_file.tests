@@ -1,0 +1,37 @@
+const first_two = "station,stop,restart\nCutting,2%,1/4\nSanding,0.05,0.2\n"
+
+fn described(stations: [Station]) -> Text {
+  stations
+    .map(station => "{station.name} {station.stop.exact()} {station.restart.exact()}")
+    .join("; ")
+}
+
+test "reads each station's chances exactly, and in order" {
+  expect described(parse("{first_two}Finishing,0,1"))
+    == "Cutting 1/50 1/4; Sanding 1/20 1/5; Finishing 0 1"
+}
+
+test "reads a spreadsheet's export, with its columns in any order" {
+  text = "\u{feff}Restart, Station ,Stop,Note\r\n1,Cắt,0,\r\n\r\n 1/2 ,\"Chà, nhám\",1,old\r\n1, Sơn,0,\r\n"
+  expect described(parse(text)) == "Cắt 0 1; Chà, nhám 1 1/2; Sơn 0 1"
+}
+
+test "a line has three or four stations" {
+  expect parse("") fails Problem.wrong_count(0)
+  expect parse(first_two) fails Problem.wrong_count(2)
+  expect parse("{first_two}c,0,1\nd,0,1").size == 4
+  expect parse("{first_two}c,0,1\nd,0,1\ne,0,1") fails Problem.wrong_count(5)
+}
+
+test "a mistake is reported with its line" {
+  not_a_chance = each("", "5", "101%", "-0.1", "1/0", "often")
+  expect parse("{first_two}c,{not_a_chance},1") fails Problem.bad_row(4, :bad_stop)
+  expect parse("{first_two}c,0,{not_a_chance}") fails Problem.bad_row(4, :bad_restart)
+  expect parse("{first_two}c,0.1,0") fails Problem.bad_row(4, :never_restarts)
+  expect parse("{first_two} ,0,1") fails Problem.bad_row(4, :no_name)
+  expect parse("{first_two}SANDING,0,1") fails Problem.bad_row(4, :repeated_name)
+}
+
+test "a decimal comma isn't taken for two chances" {
+  expect parse("{first_two}c,0,1,0,5") fails csv.ParseError { line: 4, kind: :wrong_cell_count }
+}

@@ -26,6 +26,12 @@ pub fn Performance.share(self, station: Size, activity: Activity) -> Fraction {
   Fraction { numerator, denominator: @periods }
 }
 
+// The mean of all the stations' shares.
+pub fn Performance.average_share(self, activity: Activity) -> Fraction {
+  times = List.filled_by(@tallies.size, station => @share(station, activity).numerator)
+  Fraction { numerator: total(times), denominator: @periods }.times(Fraction(1, u64(times.size)))
+}
+
 // The carts that leave the last station in an average period.
 pub fn Performance.output(self) -> Fraction { @share(@spaces.size, :working) }
 

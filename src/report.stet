@@ -1,0 +1,127 @@
+// Writes the findings for the planner.
+import printf
+import unicode { Align }
+import ./fraction { Fraction }
+import ./line { Activity, Chance, Station }
+import ./performance { Performance }
+import ./placement { Survey }
+import ./repair { Advice }
+
+const output_places = 6
+
+pub data Findings {
+  stations: List<Station>,
+  room: Size,
+  cut: Chance,
+  survey: Survey,
+  advice: Advice,
+}
+
+pub fn Findings.rounded(self) -> Text {
+  sections = [@recommendation(), @station_shares(), @repairs(), @placements(), @smaller_rooms()]
+  sections.join("\n")
+}
+
+fn Findings.recommendation(self) -> Text {
+  best = @survey.recommended
+  var text = "Best placement: {@name(0)}"
+  for area, count in best.spaces { text.add(" [{count}] {@name(area + 1)}") }
+  text.add("\nOutput: {best.output().decimal(output_places)} carts a period\n")
+
+  unused = @room - best.spaces.sum()
+  if unused > 0 {
+    text.add("Left unused: {spaces_in_words(unused)}, which would add no output\n")
+  }
+
+  repair = if @advice.best_station is some(at) {
+    "{@name(at)}, {@gain(at)} carts a period"
+  } else {
+    "none adds output"
+  }
+
+  text + "Best repair improvement: {repair}\n"
+}
+
+fn Findings.station_shares(self) -> Text {
+  best = @survey.recommended
+  rows = List.filled_by(@stations.size, at => {
+    [@name(at)] + Activity.all.map(activity => best.share(at, activity).percent())
+  })
+
+  section(
+    "Each station's time, with the best placement",
+    ["Station", "Working", "Broken", "Blocked", "Starved"],
+    rows,
+  )
+}
+
+fn Findings.repairs(self) -> Text {
+  var rows = List<List<Text>>()
+  for at, trial in @advice.trials {
+    output = trial.output.decimal(output_places)
+    rows.push([
+      @name(at),
+      @stations[at].restart.percent(),
+      trial.restart.percent(),
+      output,
+      @gain(at),
+    ])
+  }
+
+  section(
+    "If one station's repairs took {@cut.percent()} less time, with the best placement",
+    ["Station", "Restart", "Improved", "Output", "Gain"],
+    rows,
+  )
+}
+
+fn Findings.placements(self) -> Text {
+  var ranked = copy @survey.whole_room
+  ranked.sort_with((a, b) => a.output().compare(b.output()) > 0)
+  placement_table("Every placement of {spaces_in_words(@room)}, best first", ranked)
+}
+
+fn Findings.smaller_rooms(self) -> Text {
+  placement_table(
+    "The best placement of each number of spaces, from none to {@room}",
+    @survey.best_by_total,
+  )
+}
+
+fn placement_table(title: Str, options: [Performance]) -> Text {
+  var rows = List<List<Text>>()
+  for option in options {
+    rows.push([
+      label(option),
+      option.output().decimal(output_places),
+      option.average_share(:blocked).percent(),
+      option.average_share(:starved).percent(),
+    ])
+  }
+
+  section(title, ["Spaces", "Output", "Mean blocked", "Mean starved"], rows)
+}
+
+fn section(title: Str, take headings: List<Text>, rows: [List<Text>]) -> Text {
+  alignments =
+    List.filled_by(headings.size, column => if column == 0 { Align.left } else { Align.right })
+  "{title}\n{unicode.format_table([headings] + rows, alignments)}"
+}
+
+fn Findings.name(self, station: Size) -> Text {
+  printf.replace_control_chars(@stations[station].name)
+}
+
+fn Findings.gain(self, station: Size) -> Text {
+  change(@survey.recommended.output(), @advice.trials[station].output)
+}
+
+fn change(before: Fraction, after: Fraction) -> Text {
+  if after.minus(before) is some(gain) { return "+{gain.decimal(output_places)}" }
+  loss = before.minus(after) else panic("one of two numbers is at least the other")
+  "-{loss.decimal(output_places)}"
+}
+
+fn label(option: Performance) -> Text { option.spaces.map(count => "{count}").join("+") }
+
+fn spaces_in_words(count: Int) -> Text { count.with_noun("space", "spaces") }

@@ -16,6 +16,7 @@ data Options {
   file: cli.FileOrDash,
   room: Size,                // how many carts can wait, in all
   repair_cut: Text = "10%",  // how much of a station's repair time an improvement would save
+  exact: Bool,               // also print the results as fractions
 }
 
 Options is cli.Cli { file as "FILE", repair_cut as "--repair-cut SHARE" }
@@ -40,7 +41,9 @@ fn main() -> u8 {
   advice = repair.advise(stations, survey.recommended, cut)
   findings = Findings { stations, room: options.room, cut, survey, advice }
 
-  io.with_stdout(print => print(findings.rounded())) catch e {
+  var text = findings.rounded()
+  if options.exact { text.add("\n{findings.exact()}") }
+  io.with_stdout(print => print(text)) catch e {
     return complain(3, "the report is incomplete: {e}")
   }
 

@@ -76,9 +76,13 @@ fn Findings.repairs(self) -> Text {
 }
 
 fn Findings.placements(self) -> Text {
-  var ranked = copy @survey.whole_room
+  placement_table("Every placement of {spaces_in_words(@room)}, best first", @ranked())
+}
+
+fn Findings.ranked(self) -> List<Performance> {
+  var ranked = @survey.whole_room
   ranked.sort_with((a, b) => a.output().compare(b.output()) > 0)
-  placement_table("Every placement of {spaces_in_words(@room)}, best first", ranked)
+  ranked
 }
 
 fn Findings.smaller_rooms(self) -> Text {
@@ -106,6 +110,27 @@ fn section(title: Str, take headings: List<Text>, rows: [List<Text>]) -> Text {
   alignments =
     List.filled_by(headings.size, column => if column == 0 { Align.left } else { Align.right })
   "{title}\n{unicode.format_table([headings] + rows, alignments)}"
+}
+
+// A fraction can run to thousands of digits, so each gets a line of its own.
+pub fn Findings.exact(self) -> Text {
+  best = @survey.recommended
+  var text = "Exact fractions\nOutput = {best.output().exact()}\n"
+  for at, trial in @advice.trials {
+    for activity in Activity.all {
+      text.add("{@name(at)} {activity.name} = {best.share(at, activity).exact()}\n")
+    }
+
+    text.add("Output with {@name(at)} improved = {trial.output.exact()}\n")
+  }
+
+  for option in @ranked() + @survey.best_by_total[..@room] {
+    text.add("{label(option)} output = {option.output().exact()}\n")
+    text.add("{label(option)} mean blocked = {option.average_share(:blocked).exact()}\n")
+    text.add("{label(option)} mean starved = {option.average_share(:starved).exact()}\n")
+  }
+
+  text
 }
 
 fn Findings.name(self, station: Size) -> Text {

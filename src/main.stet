@@ -37,6 +37,10 @@ fn main() -> u8 {
   )
 
   stations = station_file.parse(read_text(options.file)) catch e { return complain(1, "{e}") }
+  if placement.is_slow(stations.size, options.room) {
+    Log.line("carts: this much room may take a long time to solve exactly")
+  }
+
   survey = placement.survey(stations, options.room)
   advice = repair.advise(stations, survey.recommended, cut)
   findings = Findings { stations, room: options.room, cut, survey, advice }

@@ -96,6 +96,14 @@ test "a name can't send control codes to the terminal" with scenarios {
   })
 }
 
+test "a large room gets a warning, and is still solved" with scenarios {
+  with_tool(() => {
+    outcome = run_command("- --room 10", input: "{lone_sander}Packing,0,1\n")
+    expect outcome.stderr == "carts: this much room may take a long time to solve exactly\n"
+    expect outcome.exit_code == 0 and outcome.stdout.contains("Left unused: 10 spaces")
+  })
+}
+
 fn refusal(message: Str) -> CommandResult {
   CommandResult { exit_code: 1, stderr: "carts: {message}\n" }
 }

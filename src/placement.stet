@@ -23,6 +23,11 @@ pub fn survey(stations: [Station], room: Size) -> Survey {
   Survey { whole_room, recommended: best_of(best_by_total), best_by_total }
 }
 
+// Whether a survey is likely to take more than about ten seconds. The thresholds were measured.
+pub fn is_slow(station_count: Size, room: Size) -> Bool {
+  room >= if station_count <= 3 { 22 } else { 10 }
+}
+
 fn solve_all(stations: [Station], total: Size) -> List<Performance> {
   parallel.map(placements(stations.size - 1, total), spaces => performance.solve(stations, spaces))
 }

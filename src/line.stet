@@ -25,9 +25,10 @@ pub fn State.new(area_count: Size) -> State {
   State { waiting: List.filled(area_count, 0), is_broken: List.filled(area_count + 1, false) }
 }
 
-pub spec fn State.fits(self, spaces: [Size]) -> Bool {
-  @waiting.size == spaces.size
-    and every area in 0..spaces.size { 0 <= @waiting[area] <= spaces[area] }
+// No waiting area holds more carts than it has space for, or fewer than none.
+pub spec fn fits(waiting: [Int], spaces: [Size]) -> Bool {
+  waiting.size == spaces.size
+    and every area in 0..spaces.size { 0 <= waiting[area] <= spaces[area] }
 }
 
 // There are only empty waiting areas between this station and a broken one upstream.
@@ -56,7 +57,18 @@ pub fn State.carts_done(self, spaces: [Size], station: Size) -> Int {
   if @activity(spaces, station) is :working { 1 } else { 0 }
 }
 
+// Each area gains what the station before it does, and loses what the station after it does.
+pub spec fn State.passes_carts_to(self, next: [Int], spaces: [Size]) -> Bool {
+  next.size == @waiting.size and every area in 0..next.size {
+    next[area] == @waiting[area] + @carts_done(spaces, area) - @carts_done(spaces, area + 1)
+  }
+}
+
 fn State.waiting_after(self, spaces: [Size]) -> List<Int> {
+  proved require fits(@waiting, spaces)
+  claim @passes_carts_to(result, spaces)
+  claim fits(result, spaces)
+
   var after = List<Int>()
   for area, carts in @waiting {
     after.push(carts + @carts_done(spaces, area) - @carts_done(spaces, area + 1))
@@ -86,10 +98,16 @@ pub data Outcome { state: State, weight: Nat }
 // Returns every way that this period can end, apart from those that have no chance.
 pub fn State.outcomes(self, stations: [Station], spaces: [Size]) -> List<Outcome> {
   require stations.size == spaces.size + 1
+  proved require fits(@waiting, spaces)
+  claim every outcome in result { fits(outcome.state.waiting, spaces) }
+  claim every outcome in result { @passes_carts_to(outcome.state.waiting, spaces) }
 
   after_work = State { waiting: @waiting_after(spaces), is_broken: @is_broken }
+  spec waiting = after_work.waiting
   var outcomes: List<Outcome> = [Outcome { state: after_work, weight: Nat.from_u64(1) }]
   for at, station in stations {
+    invariant every outcome in outcomes { outcome.state.waiting == waiting }
+
     outcomes = split_on_station(outcomes, at, station.odds_after(@activity(spaces, at)))
   }
 
@@ -98,6 +116,10 @@ pub fn State.outcomes(self, stations: [Station], spaces: [Size]) -> List<Outcome
 
 // Splits each outcome in two, by whether this station is broken afterward.
 fn split_on_station(outcomes: [Outcome], station: Size, odds: Odds) -> List<Outcome> {
+  claim every after in result {
+    any earlier in outcomes { after.state.waiting == earlier.state.waiting }
+  }
+
   var split = List<Outcome>()
   for outcome in outcomes {
     if not odds.sound.is_zero() { split.push(outcome.branch(station, false, odds.sound)) }

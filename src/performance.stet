@@ -51,10 +51,21 @@ pub fn solve(stations: [Station], spaces: [Size]) -> Performance {
 
 // Returns every state that the line can reach, and the moves between their positions in that list.
 fn explore(stations: [Station], spaces: [Size]) -> (List<State>, List<Move>) {
+  claim every state in result.0 { line.fits(state.waiting, spaces) }
+  claim every move in result.1 { passes_carts(move, result.0, spaces) }
+
   var found = Numbering {}, moves = List<Move>()
   var from = found.number(State(spaces.size))
   while from < found.states.size {
+    invariant every state in found.states { line.fits(state.waiting, spaces) }
+    invariant every move in moves { passes_carts(move, found.states, spaces) }
+
+    spec current = found.states[from]
     for outcome in found.states[from].outcomes(stations, spaces) {
+      invariant every state in found.states { line.fits(state.waiting, spaces) }
+      invariant every move in moves { passes_carts(move, found.states, spaces) }
+      invariant from < found.states.size and found.states[from] == current
+
       moves.push(Move { from, to: found.number(outcome.state), weight: outcome.weight })
     }
 
@@ -64,10 +75,22 @@ fn explore(stations: [Station], spaces: [Size]) -> (List<State>, List<Move>) {
   (found.states, moves)
 }
 
+spec fn passes_carts(move: Move, states: [State], spaces: [Size]) -> Bool {
+  move.from < states.size
+    and move.to < states.size
+    and states[move.from].passes_carts_to(states[move.to].waiting, spaces)
+}
+
 type Numbering { states: List<State> = [], positions: Map<State, Size> = Map() }
+  claim every state, position in @positions {
+    position < @states.size and @states[position] == state
+  }
 
 // Returns the state's position, after adding it at the end if it's new.
 fn Numbering.number(edit self, state: State) -> Size {
+  claim result < @states.size and @states[result] == state
+  claim @states == old @states or @states == old @states + [state]
+
   if @positions.get(state) is some(position) { return position }
   @positions[state] = @states.size
   @states.push(state)

@@ -3,6 +3,8 @@ import big { Integer, Nat }
 import graph { Graph }
 import ./linear { Equation, Term }
 
+part proofs/chain
+
 // A move's chance is its weight over the total weight of the moves from the same state.
 pub data Move { from: Size, to: Size, weight: Nat } where not weight.is_zero()
 
@@ -10,16 +12,49 @@ pub data Move { from: Size, to: Size, weight: Nat } where not weight.is_zero()
 // it in state `s`, and makes each move from there `repeats[s]` times the move's weight.
 pub data LongRun { periods: List<Nat>, repeats: List<Nat> }
 
+pub spec fn Move.times(self, repeats: [Nat]) -> Int {
+  if @from < repeats.size { repeats[@from].value() * @weight.value() } else { 0 }
+}
+
+pub spec fn times_left(state: Int, moves: [Move], repeats: [Nat]) -> Int {
+  moves.sum(move => if move.from == state { move.times(repeats) } else { 0 })
+}
+
+pub spec fn times_entered(state: Int, moves: [Move], repeats: [Nat]) -> Int {
+  moves.sum(move => if move.to == state { move.times(repeats) } else { 0 })
+}
+
+// Each period in a state begins with a move into it, and ends with a move out of it.
+pub spec fn LongRun.balances(self, moves: [Move]) -> Bool {
+  every state in 0..@periods.size {
+    @periods[state].value() == times_left(state, moves, @repeats)
+      and @periods[state].value() == times_entered(state, moves, @repeats)
+  }
+}
+
 // The chain has to settle in one group of states, whatever happens on the way there.
 pub fn long_run(state_count: Size, moves: [Move]) -> LongRun {
+  claim result.periods.size == state_count and result.balances(moves)
+
   repeats = solve_repeats(state_count, moves, lasting_states(state_count, moves))
   balanced(moves, repeats) else panic("the solution balances every state")
 }
 
 // Returns none unless each state is entered exactly as often as it's left.
 fn balanced(moves: [Move], repeats: [Nat]) -> LongRun? {
+  claim if result is some(run) { run.periods.size == repeats.size and run.balances(moves) }
+
   var left = List.filled(repeats.size, Nat.zero()), entered = List.filled(repeats.size, Nat.zero())
-  for move in moves {
+  for at, move in moves {
+    invariant left.size == repeats.size and entered.size == repeats.size
+    invariant every state in 0..left.size {
+      left[state].value() == times_left(state, moves[..at], repeats)
+    }
+
+    invariant every state in 0..entered.size {
+      entered[state].value() == times_entered(state, moves[..at], repeats)
+    }
+
     times = repeats[move.from].mul(move.weight)
     left[move.from] = left[move.from].add(times)
     entered[move.to] = entered[move.to].add(times)
@@ -42,6 +77,8 @@ fn lasting_states(state_count: Size, moves: [Move]) -> List<Size> {
 // Balance only fixes the ratios between the repeats. So the first lasting state is given a value of
 // one, and each of the others gets an unknown and an equation.
 fn solve_repeats(state_count: Size, moves: [Move], lasting: [Size]) -> List<Nat> {
+  claim result.size == state_count
+
   anchor = lasting[0]
   var unknowns = Map<Size, Size>()
   for state in reverse lasting[1..] { unknowns[state] = unknowns.size }

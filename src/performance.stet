@@ -4,8 +4,14 @@ import ./chain { Move }
 import ./fraction { Fraction }
 import ./line { Activity, State, Station }
 
+part proofs/performance
+
 // The number of periods that one station spends on each activity.
 pub data Tally { working: Nat, broken: Nat, blocked: Nat, starved: Nat }
+
+pub spec fn Tally.total(self) -> Int {
+  @working.value() + @broken.value() + @blocked.value() + @starved.value()
+}
 
 // Each station's tally, over a number of periods that has the long run's proportions exactly.
 pub type Performance {
@@ -13,6 +19,12 @@ pub type Performance {
   pub readonly periods: Nat,
   pub readonly tallies: List<Tally>,
 } where not periods.is_zero(), tallies.size == spaces.size + 1
+  // Each station's four shares total one.
+  claim every tally in @tallies { tally.total() == @periods.value() }
+  // The same number of carts passes through each station as through the next.
+  claim every area in 0..@spaces.size {
+    @tallies[area].working.value() == @tallies[area + 1].working.value()
+  }
 
 pub fn Performance.share(self, station: Size, activity: Activity) -> Fraction {
   tally = @tallies[station]
@@ -37,13 +49,27 @@ pub fn Performance.output(self) -> Fraction { @share(@spaces.size, :working) }
 
 pub fn solve(stations: [Station], spaces: [Size]) -> Performance {
   require stations.size == spaces.size + 1
+  claim result.spaces == spaces
 
   (states, moves) = explore(stations, spaces)
   run = chain.long_run(states.size, moves)
 
   var tallies = List<Tally>()
   for station in 0..stations.size {
-    tallies.push(tally_up(states.map(state => state.activity(spaces, station)), run.periods))
+    invariant tallies.size == station
+    invariant every tally in tallies { tally.total() == run.periods.sum(time => time.value()) }
+    invariant every at in 0..station {
+      tallies[at].working.value() == carts_through(at, states, spaces, run.periods)
+    }
+
+    tallies.push(tally_up(station, states, spaces, run.periods))
+  }
+
+  prove every area in 0..spaces.size {
+    carts_through(area, states, spaces, run.periods)
+      == carts_through(area + 1, states, spaces, run.periods)
+  } by {
+    flow_is_equal(area, states, spaces, moves, run)
   }
 
   Performance { spaces, periods: total(run.periods), tallies }
@@ -97,8 +123,17 @@ fn Numbering.number(edit self, state: State) -> Size {
   @states.size - 1
 }
 
-// Takes a station's activity in each state, and the periods that the line spends in each.
-fn tally_up(activities: [Activity], periods: [Nat]) -> Tally {
+spec fn carts_through(station: Int, states: [State], spaces: [Size], periods: [Nat]) -> Int {
+  range_list(0, periods.size)
+    .sum(at => periods[at].value() * states[at].carts_done(spaces, station))
+}
+
+// `periods` has the time that the line spends in each of the states.
+fn tally_up(station: Size, states: [State], spaces: [Size], periods: [Nat]) -> Tally {
+  require states.size == periods.size
+  claim result.total() == periods.sum(time => time.value())
+  claim result.working.value() == carts_through(station, states, spaces, periods)
+
   var tally = Tally {
     working: Nat.zero(),
     broken: Nat.zero(),
@@ -107,7 +142,10 @@ fn tally_up(activities: [Activity], periods: [Nat]) -> Tally {
   }
 
   for state, time in periods {
-    match activities[state] {
+    invariant tally.total() == periods[..state].sum(each => each.value())
+    invariant tally.working.value() == carts_through(station, states, spaces, periods[..state])
+
+    match states[state].activity(spaces, station) {
       :working => tally.working = tally.working.add(time)
       :broken => tally.broken = tally.broken.add(time)
       :blocked => tally.blocked = tally.blocked.add(time)
@@ -119,6 +157,8 @@ fn tally_up(activities: [Activity], periods: [Nat]) -> Tally {
 }
 
 fn total(periods: [Nat]) -> Nat {
+  claim result.value() == periods.sum(time => time.value())
+
   var sum = Nat.zero()
   for time in periods { sum = sum.add(time) }
   sum

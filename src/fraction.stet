@@ -39,6 +39,10 @@ pub spec fn Fraction.is_at_most(self, other: Fraction) -> Bool {
   @numerator.value() * other.denominator.value() <= other.numerator.value() * @denominator.value()
 }
 
+pub proof fn order_is_transitive(low: Fraction, middle: Fraction, high: Fraction) {
+  claim if low.is_at_most(middle) and middle.is_at_most(high) { low.is_at_most(high) }
+}
+
 // Returns -1, 0 or 1, as this is less than, equal to or greater than `other`.
 pub fn Fraction.compare(self, other: Fraction) -> Int {
   claim (result <= 0) == @is_at_most(other)

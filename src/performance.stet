@@ -47,6 +47,24 @@ pub fn Performance.average_share(self, activity: Activity) -> Fraction {
 // The carts that leave the last station in an average period.
 pub fn Performance.output(self) -> Fraction { @share(@spaces.size, :working) }
 
+// The two rules again, in terms of the fractions that the report is given.
+pub proof fn shares_keep_the_rules(solved: Performance, station: Size) {
+  require station < solved.tallies.size
+  claim solved.share(station, :working) == solved.output()
+  claim every activity: Activity {
+    solved.share(station, activity).denominator == solved.periods
+  }
+
+  claim solved.share(station, :working).numerator.value()
+      + solved.share(station, :broken).numerator.value()
+      + solved.share(station, :blocked).numerator.value()
+      + solved.share(station, :starved).numerator.value()
+    == solved.periods.value()
+
+  same_work_downstream(solved, station, solved.spaces.size)
+  solved.tallies[station].working.equals_by_value(solved.tallies[solved.spaces.size].working)
+}
+
 pub fn solve(stations: [Station], spaces: [Size]) -> Performance {
   require stations.size == spaces.size + 1
   claim result.spaces == spaces

@@ -15,10 +15,28 @@ pub data Advice {
 // `cut` is the share of a station's average repair time that would be saved.
 pub fn advise(stations: [Station], current: Performance, cut: Chance) -> Advice {
   require stations.size == current.spaces.size + 1
+  claim result.trials.size == stations.size
+  claim every at, trial in result.trials { trial == try_repair(stations, current.spaces, at, cut) }
+
+  // The advised repair really adds output, and no other adds more.
+  claim if result.best_station is some(at) {
+    at < result.trials.size
+      and not result.trials[at].output.is_at_most(current.output())
+      and every trial in result.trials { trial.output.is_at_most(result.trials[at].output) }
+  }
+
+  // A repair that would help is never passed over.
+  claim if result.best_station is none {
+    every trial in result.trials { trial.output.is_at_most(current.output()) }
+  }
 
   trials = parallel.filled_by(stations.size, at => try_repair(stations, current.spaces, at, cut))
   best = fraction.find_greatest(trials.map(trial => trial.output))
   helps = trials[best].output.compare(current.output()) > 0
+  prove every trial in trials { helps or trial.output.is_at_most(current.output()) } by {
+    fraction.order_is_transitive(trial.output, trials[best].output, current.output())
+  }
+
   Advice { trials, best_station: if helps { best } else { none } }
 }
 

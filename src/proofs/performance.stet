@@ -23,3 +23,10 @@ proof fn flow_is_equal(
     states.map(state => state.carts_done(spaces, area + 1)),
   )
 }
+
+proof fn same_work_downstream(solved: Performance, station: Int, later: Int) {
+  require 0 <= station <= later < solved.tallies.size
+  claim solved.tallies[station].working.value() == solved.tallies[later].working.value()
+
+  if station < later { same_work_downstream(solved, station, later - 1) }
+}

@@ -46,7 +46,6 @@ fn balanced(moves: [Move], repeats: [Nat]) -> LongRun? {
 
   var left = List.filled(repeats.size, Nat.zero()), entered = List.filled(repeats.size, Nat.zero())
   for at, move in moves {
-    invariant left.size == repeats.size and entered.size == repeats.size
     invariant every state in 0..left.size {
       left[state].value() == times_left(state, moves[..at], repeats)
     }

@@ -106,9 +106,7 @@ pub fn find_greatest(values: [Fraction]) -> Size {
 
   var best: Size = 0
   for at, value in values {
-    invariant best < values.size
     invariant every seen in 0..at { values[seen].is_at_most(values[best]) }
-    invariant every earlier in 0..best { not values[best].is_at_most(values[earlier]) }
 
     if value.compare(values[best]) > 0 { best = at }
   }

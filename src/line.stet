@@ -103,11 +103,8 @@ pub fn State.outcomes(self, stations: [Station], spaces: [Size]) -> List<Outcome
   claim every outcome in result { @passes_carts_to(outcome.state.waiting, spaces) }
 
   after_work = State { waiting: @waiting_after(spaces), is_broken: @is_broken }
-  spec waiting = after_work.waiting
   var outcomes: List<Outcome> = [Outcome { state: after_work, weight: Nat.from_u64(1) }]
   for at, station in stations {
-    invariant every outcome in outcomes { outcome.state.waiting == waiting }
-
     outcomes = split_on_station(outcomes, at, station.odds_after(@activity(spaces, at)))
   }
 

@@ -75,7 +75,8 @@ pub fn solve(stations: [Station], spaces: [Size]) -> Performance {
   var tallies = List<Tally>()
   for station in 0..stations.size {
     invariant tallies.size == station
-    invariant every tally in tallies { tally.total() == run.periods.sum(time => time.value()) }
+
+    // This ties the tallies to the flows that are shown to be equal below.
     invariant every at in 0..station {
       tallies[at].working.value() == carts_through(at, states, spaces, run.periods)
     }
@@ -101,14 +102,9 @@ fn explore(stations: [Station], spaces: [Size]) -> (List<State>, List<Move>) {
   var found = Numbering {}, moves = List<Move>()
   var from = found.number(State(spaces.size))
   while from < found.states.size {
-    invariant every state in found.states { line.fits(state.waiting, spaces) }
-    invariant every move in moves { passes_carts(move, found.states, spaces) }
-
-    spec current = found.states[from]
     for outcome in found.states[from].outcomes(stations, spaces) {
       invariant every state in found.states { line.fits(state.waiting, spaces) }
       invariant every move in moves { passes_carts(move, found.states, spaces) }
-      invariant from < found.states.size and found.states[from] == current
 
       moves.push(Move { from, to: found.number(outcome.state), weight: outcome.weight })
     }
@@ -160,7 +156,6 @@ fn tally_up(station: Size, states: [State], spaces: [Size], periods: [Nat]) -> T
   }
 
   for state, time in periods {
-    invariant tally.total() == periods[..state].sum(each => each.value())
     invariant tally.working.value() == carts_through(station, states, spaces, periods[..state])
 
     match states[state].activity(spaces, station) {

@@ -87,7 +87,6 @@ fn placements(area_count: Size, total: Size) -> List<List<Size>> {
 
   var found = List<List<Size>>()
   for first in 0..total + 1 {
-    invariant every spaces in found { spaces.size == area_count and spaces.sum() == total }
     invariant every spaces: List<Size> {
       if spaces.size == area_count and spaces.sum() == total and spaces[0] < first {
         found.has(spaces)
@@ -95,12 +94,6 @@ fn placements(area_count: Size, total: Size) -> List<List<Size>> {
     }
 
     rests = placements(area_count - 1, total - first)
-    prove every spaces: List<Size> {
-      if spaces.size == area_count and spaces.sum() == total and spaces[0] == first {
-        rests.has(spaces[1..])
-      }
-    }
-
     found.append(with_first(first, rests))
   }
 

@@ -18,3 +18,4 @@
 - If several stations' quicker repairs add exactly the same output, the one furthest upstream is named. If none adds any, none is named.
 - Every station needs a name of its own, ignoring case. The file's columns may come in any order, and other columns are ignored.
 - Printed figures are each rounded to the nearest, with a half going up, so a station's printed shares can miss 100% by a hundredth or two.
+- A number in a chance can have up to 5,000 digits.

@@ -5,6 +5,7 @@
 // the number of carts that each waiting area can hold.
 import big { Nat }
 import ./fraction { Fraction }
+import ./rules
 
 pub type Chance = Fraction where it.numerator.compare(it.denominator) <= 0
 
@@ -33,6 +34,8 @@ pub spec fn fits(waiting: [Int], spaces: [Size]) -> Bool {
 
 // There are only empty waiting areas between this station and a broken one upstream.
 fn State.lacks_work(self, station: Size) -> Bool {
+  claim if @is_broken.get(station) == false { result == rules.is_starved(self, station) }
+
   station > 0
     and @waiting[station - 1] == 0
     and (@is_broken[station - 1] or @lacks_work(station - 1))
@@ -40,12 +43,21 @@ fn State.lacks_work(self, station: Size) -> Bool {
 
 // There are only full waiting areas between this station and a broken one downstream.
 fn State.lacks_room(self, spaces: [Size], station: Size) -> Bool {
+  claim if @is_broken.get(station) == false and not rules.is_starved(self, station) {
+    result == rules.is_blocked(self, spaces, station)
+  }
+
   station < spaces.size
     and @waiting[station] == spaces[station]
     and (@is_broken[station + 1] or @lacks_room(spaces, station + 1))
 }
 
 pub fn State.activity(self, spaces: [Size], station: Size) -> Activity {
+  claim result == rules.activity(self, spaces, station)
+
+  // With no station broken, none is ever idle.
+  claim if not @is_broken.has(true) { result == :working }
+
   if @is_broken[station] { return :broken }
   if @lacks_work(station) { return :starved }
   if @lacks_room(spaces, station) { return :blocked }
@@ -53,20 +65,13 @@ pub fn State.activity(self, spaces: [Size], station: Size) -> Activity {
 }
 
 // The number of carts that a station gets through in this period.
-pub fn State.carts_done(self, spaces: [Size], station: Size) -> Int {
+fn State.carts_done(self, spaces: [Size], station: Size) -> Int {
   if @activity(spaces, station) is :working { 1 } else { 0 }
-}
-
-// Each area gains what the station before it does, and loses what the station after it does.
-pub spec fn State.passes_carts_to(self, next: [Int], spaces: [Size]) -> Bool {
-  next.size == @waiting.size and every area in 0..next.size {
-    next[area] == @waiting[area] + @carts_done(spaces, area) - @carts_done(spaces, area + 1)
-  }
 }
 
 fn State.waiting_after(self, spaces: [Size]) -> List<Int> {
   proved require fits(@waiting, spaces)
-  claim @passes_carts_to(result, spaces)
+  claim rules.passes_carts(self, result, spaces)
   claim fits(result, spaces)
 
   var after = List<Int>()
@@ -100,7 +105,7 @@ pub fn State.outcomes(self, stations: [Station], spaces: [Size]) -> List<Outcome
   require stations.size == spaces.size + 1
   proved require fits(@waiting, spaces)
   claim every outcome in result { fits(outcome.state.waiting, spaces) }
-  claim every outcome in result { @passes_carts_to(outcome.state.waiting, spaces) }
+  claim every outcome in result { rules.passes_carts(self, outcome.state.waiting, spaces) }
 
   after_work = State { waiting: @waiting_after(spaces), is_broken: @is_broken }
   var outcomes: List<Outcome> = [Outcome { state: after_work, weight: Nat.from_u64(1) }]

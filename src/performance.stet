@@ -3,6 +3,7 @@ import big { Nat }
 import ./chain { Move }
 import ./fraction { Fraction }
 import ./line { Activity, State, Station }
+import ./rules
 
 part proofs/performance
 
@@ -118,7 +119,7 @@ fn explore(stations: [Station], spaces: [Size]) -> (List<State>, List<Move>) {
 spec fn passes_carts(move: Move, states: [State], spaces: [Size]) -> Bool {
   move.from < states.size
     and move.to < states.size
-    and states[move.from].passes_carts_to(states[move.to].waiting, spaces)
+    and rules.passes_carts(states[move.from], states[move.to].waiting, spaces)
 }
 
 type Numbering { states: List<State> = [], positions: Map<State, Size> = Map() }
@@ -139,7 +140,7 @@ fn Numbering.number(edit self, state: State) -> Size {
 
 spec fn carts_through(station: Int, states: [State], spaces: [Size], periods: [Nat]) -> Int {
   range_list(0, periods.size)
-    .sum(at => periods[at].value() * states[at].carts_done(spaces, station))
+    .sum(at => periods[at].value() * rules.carts_done(states[at], spaces, station))
 }
 
 // `periods` has the time that the line spends in each of the states.

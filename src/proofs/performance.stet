@@ -19,8 +19,8 @@ proof fn flow_is_equal(
     moves,
     run,
     states.map(state => state.waiting[area]),
-    states.map(state => state.carts_done(spaces, area)),
-    states.map(state => state.carts_done(spaces, area + 1)),
+    states.map(state => rules.carts_done(state, spaces, area)),
+    states.map(state => rules.carts_done(state, spaces, area + 1)),
   )
 }
 

@@ -7,6 +7,8 @@ import big { Nat }
 import ./fraction { Fraction }
 import ./rules
 
+part proofs/line
+
 pub type Chance = Fraction where it.numerator.compare(it.denominator) <= 0
 
 pub data Station {
@@ -86,6 +88,9 @@ fn State.waiting_after(self, spaces: [Size]) -> List<Int> {
 data Odds { broken: Nat, sound: Nat }
 
 fn Station.odds_after(self, activity: Activity) -> Odds {
+  claim result.broken.value() == rules.station_ways_to(true, self, activity)
+  claim result.sound.value() == rules.station_ways_to(false, self, activity)
+
   match activity {
     :working => Odds { broken: @stop.numerator, sound: ways_against(@stop) }
     :broken => Odds { broken: ways_against(@restart), sound: @restart.numerator }
@@ -100,6 +105,14 @@ fn ways_against(chance: Chance) -> Nat {
 // A way that a period can end. Its chance is its weight over the total of that period's weights.
 pub data Outcome { state: State, weight: Nat }
 
+pub spec fn total_weight(outcomes: [Outcome]) -> Int {
+  outcomes.sum(outcome => outcome.weight.value())
+}
+
+pub spec fn weight_of(next: State, outcomes: [Outcome]) -> Int {
+  outcomes.sum(outcome => if outcome.state == next { outcome.weight.value() } else { 0 })
+}
+
 // Returns every way that this period can end, apart from those that have no chance.
 pub fn State.outcomes(self, stations: [Station], spaces: [Size]) -> List<Outcome> {
   require stations.size == spaces.size + 1
@@ -107,10 +120,30 @@ pub fn State.outcomes(self, stations: [Station], spaces: [Size]) -> List<Outcome
   claim every outcome in result { fits(outcome.state.waiting, spaces) }
   claim every outcome in result { rules.passes_carts(self, outcome.state.waiting, spaces) }
 
+  // Every state that could follow gets exactly its chance, and the chances total one.
+  claim every next: State {
+    weight_of(next, result) == rules.ways_between(self, next, stations, spaces)
+  }
+
+  claim total_weight(result) == rules.ways_from(self, stations, spaces)
+
   after_work = State { waiting: @waiting_after(spaces), is_broken: @is_broken }
+  spec waiting = after_work.waiting
   var outcomes: List<Outcome> = [Outcome { state: after_work, weight: Nat.from_u64(1) }]
   for at, station in stations {
+    invariant every outcome in outcomes { outcome.state.waiting == waiting }
+    invariant total_weight(outcomes) == rules.ways_from(self, stations[..at], spaces)
+    invariant every next: State {
+      weight_like(next, outcomes, at) == rules.condition_ways(self, next, stations[..at], spaces)
+    }
+
     outcomes = split_on_station(outcomes, at, station.odds_after(@activity(spaces, at)))
+  }
+
+  prove every next: State {
+    weight_of(next, outcomes) == rules.ways_between(self, next, stations, spaces)
+  } by {
+    all_stations_decide(next, outcomes, waiting)
   }
 
   outcomes
@@ -122,8 +155,21 @@ fn split_on_station(outcomes: [Outcome], station: Size, odds: Odds) -> List<Outc
     any earlier in outcomes { after.state.waiting == earlier.state.waiting }
   }
 
+  claim total_weight(result) == total_weight(outcomes) * (odds.broken.value() + odds.sound.value())
+  claim every next: State {
+    weight_like(next, result, station + 1)
+      == weight_like(next, outcomes, station) * odds.on(next, station)
+  }
+
   var split = List<Outcome>()
-  for outcome in outcomes {
+  for done, outcome in outcomes {
+    invariant total_weight(split)
+      == total_weight(outcomes[..done]) * (odds.broken.value() + odds.sound.value())
+    invariant every next: State {
+      weight_like(next, split, station + 1)
+        == weight_like(next, outcomes[..done], station) * odds.on(next, station)
+    }
+
     if not odds.sound.is_zero() { split.push(outcome.branch(station, false, odds.sound)) }
     if not odds.broken.is_zero() { split.push(outcome.branch(station, true, odds.broken)) }
   }
@@ -132,6 +178,13 @@ fn split_on_station(outcomes: [Outcome], station: Size, odds: Odds) -> List<Outc
 }
 
 fn Outcome.branch(self, station: Size, is_broken: Bool, ways: Nat) -> Outcome {
+  claim result.state.waiting == @state.waiting
+  claim result.weight.value() == @weight.value() * ways.value()
+  claim every next: State {
+    result.is_like(next, station + 1)
+      == (@is_like(next, station) and (next.is_broken.get(station) == true) == is_broken)
+  }
+
   var state = @state
   state.is_broken[station] = is_broken
   Outcome { state, weight: @weight.mul(ways) }

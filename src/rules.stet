@@ -1,6 +1,6 @@
 // The line as README.md describes it, for claims to refer to. None of this runs, and it mustn't
 // call the code that it judges.
-import ./line { Activity, State }
+import ./line { Activity, State, Station }
 
 // No cart is waiting for it, and the station before it is broken or starved.
 pub spec fn is_starved(state: State, station: Int) -> Bool {
@@ -37,5 +37,56 @@ pub spec fn passes_carts(state: State, next: [Int], spaces: [Size]) -> Bool {
   next.size == state.waiting.size and every area in 0..next.size {
     next[area]
       == state.waiting[area] + carts_done(state, spaces, area) - carts_done(state, spaces, area + 1)
+  }
+}
+
+// Chances are counted in equally likely ways, so that they're whole numbers. This is how many ways
+// a period can end for a station that spends it on this activity.
+pub spec fn station_ways(station: Station, doing: Activity) -> Int {
+  claim result > 0
+
+  match doing {
+    :working => station.stop.denominator.value()
+    :broken => station.restart.denominator.value()
+    :blocked | :starved => 1
+  }
+}
+
+// How many of those leave it in this condition. A station that worked may stop, a broken one may
+// restart, and an idle one stays sound.
+pub spec fn station_ways_to(is_broken: Bool, station: Station, doing: Activity) -> Int {
+  broken_ways = match doing {
+    :working => station.stop.numerator.value()
+    :broken => station.restart.denominator.value() - station.restart.numerator.value()
+    :blocked | :starved => 0
+  }
+
+  if is_broken { broken_ways } else { station_ways(station, doing) - broken_ways }
+}
+
+// How many ways a period that starts in this state can end. The stations are independent, so their
+// ways multiply.
+pub spec fn ways_from(state: State, stations: [Station], spaces: [Size]) -> Int {
+  claim result > 0
+
+  last = stations.last() else return 1
+  at = stations.size - 1
+  ways_from(state, stations[..at], spaces) * station_ways(last, activity(state, spaces, at))
+}
+
+// How many of those leave each station in the condition that it has in `next`.
+pub spec fn condition_ways(state: State, next: State, stations: [Station], spaces: [Size]) -> Int {
+  last = stations.last() else return 1
+  at = stations.size - 1
+  condition_ways(state, next, stations[..at], spaces)
+    * station_ways_to(next.is_broken.get(at) == true, last, activity(state, spaces, at))
+}
+
+// The chance that `next` follows `state` is this over `ways_from(state, …)`.
+pub spec fn ways_between(state: State, next: State, stations: [Station], spaces: [Size]) -> Int {
+  if passes_carts(state, next.waiting, spaces) {
+    condition_ways(state, next, stations, spaces)
+  } else {
+    0
   }
 }

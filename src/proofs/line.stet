@@ -1,0 +1,30 @@
+// Why splitting on one station after another gives each outcome its chance.
+part of line
+
+// The first `count` stations are in the same condition in this outcome as in `next`.
+spec fn Outcome.is_like(self, next: State, count: Int) -> Bool {
+  every at in 0..count {
+    (@state.is_broken.get(at) == true) == (next.is_broken.get(at) == true)
+  }
+}
+
+spec fn weight_like(next: State, outcomes: [Outcome], count: Int) -> Int {
+  outcomes.sum(outcome => if outcome.is_like(next, count) { outcome.weight.value() } else { 0 })
+}
+
+spec fn Odds.on(self, next: State, station: Int) -> Int {
+  if next.is_broken.get(station) == true { @broken.value() } else { @sound.value() }
+}
+
+proof fn all_stations_decide(next: State, outcomes: [Outcome], waiting: [Int]) {
+  require every outcome in outcomes { outcome.state.waiting == waiting }
+  claim weight_of(next, outcomes)
+    == if next.waiting == waiting { weight_like(next, outcomes, waiting.size + 1) } else { 0 }
+
+  if outcomes.last() is some(last) {
+    all_stations_decide(next, outcomes[..outcomes.size - 1], waiting)
+    prove if next.waiting == waiting and last.is_like(next, waiting.size + 1) {
+      last.state.is_broken == next.is_broken
+    }
+  }
+}

@@ -16,6 +16,10 @@ pub spec fn Move.times(self, repeats: [Nat]) -> Int {
   if @from < repeats.size { repeats[@from].value() * @weight.value() } else { 0 }
 }
 
+pub spec fn weight_from(state: Int, moves: [Move]) -> Int {
+  moves.sum(move => if move.from == state { move.weight.value() } else { 0 })
+}
+
 pub spec fn times_left(state: Int, moves: [Move], repeats: [Nat]) -> Int {
   moves.sum(move => if move.from == state { move.times(repeats) } else { 0 })
 }

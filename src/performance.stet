@@ -2,7 +2,7 @@
 import big { Nat }
 import ./chain { Move }
 import ./fraction { Fraction }
-import ./line { Activity, State, Station }
+import ./line { Activity, Outcome, State, Station }
 import ./rules
 
 part proofs/performance
@@ -99,17 +99,27 @@ pub fn solve(stations: [Station], spaces: [Size]) -> Performance {
 fn explore(stations: [Station], spaces: [Size]) -> (List<State>, List<Move>) {
   claim every state in result.0 { line.fits(state.waiting, spaces) }
   claim every move in result.1 { passes_carts(move, result.0, spaces) }
+  claim rules.are_reached(result.0, stations, spaces)
+  claim every from in 0..result.0.size { has_its_moves(from, result.1, result.0, stations, spaces) }
 
   var found = Numbering {}, moves = List<Move>()
   var from = found.number(State(spaces.size))
   while from < found.states.size {
-    for outcome in found.states[from].outcomes(stations, spaces) {
-      invariant every state in found.states { line.fits(state.waiting, spaces) }
-      invariant every move in moves { passes_carts(move, found.states, spaces) }
-
-      moves.push(Move { from, to: found.number(outcome.state), weight: outcome.weight })
+    invariant every state in found.states { line.fits(state.waiting, spaces) }
+    invariant every move in moves { passes_carts(move, found.states, spaces) }
+    invariant every move in moves { move.from < from }
+    invariant from <= found.states.size
+    invariant rules.are_reached(found.states, stations, spaces)
+    invariant every earlier in 0..from {
+      has_its_moves(earlier, moves, found.states, stations, spaces)
     }
 
+    outcomes = found.states[from].outcomes(stations, spaces)
+    spec known = found.states
+    leaving = found.moves_to(outcomes, from)
+    proof moves_are_added(from, moves, leaving, outcomes, known, found.states, stations, spaces)
+    proof new_states_are_reached(from, outcomes, known, found.states, stations, spaces)
+    moves.append(leaving)
     from += 1
   }
 
@@ -120,6 +130,30 @@ spec fn passes_carts(move: Move, states: [State], spaces: [Size]) -> Bool {
   move.from < states.size
     and move.to < states.size
     and rules.passes_carts(states[move.from], states[move.to].waiting, spaces)
+}
+
+spec fn weight_between(from: Int, next: State, moves: [Move], states: [State]) -> Int {
+  moves.sum(move => if move.from == from and states.get(move.to) == next {
+    move.weight.value()
+  } else {
+    0
+  })
+}
+
+// The moves from this state give whatever could follow it exactly its chance.
+spec fn has_its_moves(
+  from: Int,
+  moves: [Move],
+  states: [State],
+  stations: [Station],
+  spaces: [Size],
+) -> Bool {
+  0 <= from < states.size
+    and chain.weight_from(from, moves) == rules.ways_from(states[from], stations, spaces)
+    and every next: State {
+      weight_between(from, next, moves, states)
+        == rules.ways_between(states[from], next, stations, spaces)
+    }
 }
 
 type Numbering { states: List<State> = [], positions: Map<State, Size> = Map() }
@@ -136,6 +170,22 @@ fn Numbering.number(edit self, state: State) -> Size {
   @positions[state] = @states.size
   @states.push(state)
   @states.size - 1
+}
+
+// Returns a move to each outcome, after numbering those that are new.
+fn Numbering.moves_to(edit self, outcomes: [Outcome], from: Size) -> List<Move> {
+  claim lead_to(outcomes, result, from, @states)
+  claim only_adds(outcomes, old @states, @states)
+
+  var moves = List<Move>()
+  for done, outcome in outcomes {
+    invariant lead_to(outcomes[..done], moves, from, @states)
+    invariant only_adds(outcomes, old @states, @states)
+
+    moves.push(Move { from, to: @number(outcome.state), weight: outcome.weight })
+  }
+
+  moves
 }
 
 spec fn carts_through(station: Int, states: [State], spaces: [Size], periods: [Nat]) -> Int {

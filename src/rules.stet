@@ -90,3 +90,16 @@ pub spec fn ways_between(state: State, next: State, stations: [Station], spaces:
     0
   }
 }
+
+// The first state is the empty line with no station broken, and each other can follow an earlier
+// one.
+pub spec fn are_reached(states: [State], stations: [Station], spaces: [Size]) -> Bool {
+  states.size > 0
+    and states[0].waiting.all(carts => carts == 0)
+    and not states[0].is_broken.has(true)
+    and every at in 1..states.size {
+      any earlier in 0..at {
+        ways_between(states[earlier], states[at], stations, spaces) > 0
+      }
+    }
+}

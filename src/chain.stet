@@ -39,6 +39,7 @@ pub spec fn LongRun.balances(self, moves: [Move]) -> Bool {
 // The chain has to settle in one group of states, whatever happens on the way there.
 pub fn long_run(state_count: Size, moves: [Move]) -> LongRun {
   claim result.periods.size == state_count and result.balances(moves)
+  claim result.repeats.size == state_count
 
   repeats = solve_repeats(state_count, moves, lasting_states(state_count, moves))
   balanced(moves, repeats) else panic("the solution balances every state")
@@ -47,6 +48,7 @@ pub fn long_run(state_count: Size, moves: [Move]) -> LongRun {
 // Returns none unless each state is entered exactly as often as it's left.
 fn balanced(moves: [Move], repeats: [Nat]) -> LongRun? {
   claim if result is some(run) { run.periods.size == repeats.size and run.balances(moves) }
+  claim if result is some(run) { run.repeats == repeats }
 
   var left = List.filled(repeats.size, Nat.zero()), entered = List.filled(repeats.size, Nat.zero())
   for at, move in moves {

@@ -14,6 +14,15 @@ pub spec fn Tally.total(self) -> Int {
   @working.value() + @broken.value() + @blocked.value() + @starved.value()
 }
 
+pub spec fn Tally.of(self, activity: Activity) -> Int {
+  match activity {
+    :working => @working.value()
+    :broken => @broken.value()
+    :blocked => @blocked.value()
+    :starved => @starved.value()
+  }
+}
+
 // Each station's tally, over a number of periods that has the long run's proportions exactly.
 pub type Performance {
   pub readonly spaces: List<Size>,
@@ -28,6 +37,9 @@ pub type Performance {
   }
 
 pub fn Performance.share(self, station: Size, activity: Activity) -> Fraction {
+  claim result.numerator.value() == @tallies[station].of(activity)
+    and result.denominator == @periods
+
   tally = @tallies[station]
   numerator = match activity {
     :working => tally.working
@@ -41,6 +53,9 @@ pub fn Performance.share(self, station: Size, activity: Activity) -> Fraction {
 
 // The mean of all the stations' shares.
 pub fn Performance.average_share(self, activity: Activity) -> Fraction {
+  claim result.numerator.value() == @tallies.sum(tally => tally.of(activity))
+  claim result.denominator.value() == @periods.value() * @tallies.size
+
   times = List.filled_by(@tallies.size, station => @share(station, activity).numerator)
   Fraction { numerator: total(times), denominator: @periods }.times(Fraction(1, u64(times.size)))
 }
@@ -70,29 +85,51 @@ pub fn solve(stations: [Station], spaces: [Size]) -> Performance {
   require stations.size == spaces.size + 1
   claim result.spaces == spaces
 
+  // The figures are those of a steady spread of time over the states that the line can reach.
+  claim any states: List<State> {
+    any periods: List<Nat> {
+      rules.are_reached(states, stations, spaces)
+        and every state in states { line.fits(state.waiting, spaces) }
+        and rules.is_steady(states, periods, stations, spaces)
+        and result.counts(states, periods)
+    }
+  }
+
   (states, moves) = explore(stations, spaces)
   run = chain.long_run(states.size, moves)
+  proof balanced_is_steady(states, moves, run, stations, spaces)
 
   var tallies = List<Tally>()
   for station in 0..stations.size {
     invariant tallies.size == station
-
-    // This ties the tallies to the flows that are shown to be equal below.
     invariant every at in 0..station {
-      tallies[at].working.value() == carts_through(at, states, spaces, run.periods)
+      every doing: Activity {
+        tallies[at].of(doing) == rules.time_spent(at, doing, states, run.periods, spaces)
+      }
     }
 
     tallies.push(tally_up(station, states, spaces, run.periods))
   }
 
   prove every area in 0..spaces.size {
-    carts_through(area, states, spaces, run.periods)
-      == carts_through(area + 1, states, spaces, run.periods)
+    rules.time_spent(area, :working, states, run.periods, spaces)
+      == rules.time_spent(area + 1, :working, states, run.periods, spaces)
   } by {
     flow_is_equal(area, states, spaces, moves, run)
   }
 
-  Performance { spaces, periods: total(run.periods), tallies }
+  solved = Performance { spaces, periods: total(run.periods), tallies }
+  prove solved.counts(states, run.periods)
+  solved
+}
+
+// Every one of these periods is counted, under the heading for what each station does in it.
+pub spec fn Performance.counts(self, states: [State], periods: [Nat]) -> Bool {
+  @periods.value() == periods.sum(time => time.value()) and every station, tally in @tallies {
+    every doing: Activity {
+      tally.of(doing) == rules.time_spent(station, doing, states, periods, @spaces)
+    }
+  }
 }
 
 // Returns every state that the line can reach, and the moves between their positions in that list.
@@ -188,16 +225,13 @@ fn Numbering.moves_to(edit self, outcomes: [Outcome], from: Size) -> List<Move> 
   moves
 }
 
-spec fn carts_through(station: Int, states: [State], spaces: [Size], periods: [Nat]) -> Int {
-  range_list(0, periods.size)
-    .sum(at => periods[at].value() * rules.carts_done(states[at], spaces, station))
-}
-
 // `periods` has the time that the line spends in each of the states.
 fn tally_up(station: Size, states: [State], spaces: [Size], periods: [Nat]) -> Tally {
   require states.size == periods.size
   claim result.total() == periods.sum(time => time.value())
-  claim result.working.value() == carts_through(station, states, spaces, periods)
+  claim every doing: Activity {
+    result.of(doing) == rules.time_spent(station, doing, states, periods, spaces)
+  }
 
   var tally = Tally {
     working: Nat.zero(),
@@ -207,7 +241,9 @@ fn tally_up(station: Size, states: [State], spaces: [Size], periods: [Nat]) -> T
   }
 
   for state, time in periods {
-    invariant tally.working.value() == carts_through(station, states, spaces, periods[..state])
+    invariant every doing: Activity {
+      tally.of(doing) == rules.time_spent(station, doing, states, periods[..state], spaces)
+    }
 
     match states[state].activity(spaces, station) {
       :working => tally.working = tally.working.add(time)

@@ -1,5 +1,6 @@
 // The line as README.md describes it, for claims to refer to. None of this runs, and it mustn't
 // call the code that it judges.
+import big { Nat }
 import ./line { Activity, State, Station }
 
 // No cart is waiting for it, and the station before it is broken or starved.
@@ -102,4 +103,53 @@ pub spec fn are_reached(states: [State], stations: [Station], spaces: [Size]) ->
         ways_between(states[earlier], states[at], stations, spaces) > 0
       }
     }
+}
+
+// `periods` has the time that the line spends in each of the states. Any other state gets none.
+pub spec fn time_in(state: State, states: [State], periods: [Nat]) -> Int {
+  range_list(0, min(states.size, periods.size))
+    .sum(at => if states[at] == state { periods[at].value() } else { 0 })
+}
+
+// How many periods lead into `next`, if those in each state are shared out by its chances.
+pub spec fn arrivals(
+  next: State,
+  states: [State],
+  periods: [Nat],
+  stations: [Station],
+  spaces: [Size],
+) -> Int {
+  range_list(0, min(states.size, periods.size)).sum(at => {
+    periods[at].value() / ways_from(states[at], stations, spaces)
+      * ways_between(states[at], next, stations, spaces)
+  })
+}
+
+// The periods share out with nothing left over, and every state gets back just the time that it
+// had.
+pub spec fn is_steady(
+  states: [State],
+  periods: [Nat],
+  stations: [Station],
+  spaces: [Size],
+) -> Bool {
+  periods.size == states.size
+    and every at, state in states {
+      periods[at].value() % ways_from(state, stations, spaces) == 0
+    }
+    and every next: State {
+      arrivals(next, states, periods, stations, spaces) == time_in(next, states, periods)
+    }
+}
+
+// How many of the periods a station spends on one activity.
+pub spec fn time_spent(
+  station: Int,
+  doing: Activity,
+  states: [State],
+  periods: [Nat],
+  spaces: [Size],
+) -> Int {
+  range_list(0, min(states.size, periods.size))
+    .sum(at => if activity(states[at], spaces, station) == doing { periods[at].value() } else { 0 })
 }

@@ -26,9 +26,22 @@ pub proof fn gains_equal_losses(
   changes_add_up(moves, run.repeats, level, gain, loss)
 }
 
-type End = start | finish
+// A state is left as often as its repeats say, for each of its moves.
+pub proof fn periods_are_repeats(moves: [Move], run: LongRun, state: Int) {
+  require run.balances(moves), 0 <= state < run.periods.size, run.repeats.size == run.periods.size
+  claim run.periods[state].value() == run.repeats[state].value() * weight_from(state, moves)
 
-spec fn Move.state_at(self, end: End) -> Int {
+  sum_scaled(
+    moves,
+    run.repeats[state].value(),
+    move => if move.from == state { move.weight.value() } else { 0 },
+    move => if move.from == state { move.times(run.repeats) } else { 0 },
+  )
+}
+
+pub type End = start | finish
+
+pub spec fn Move.state_at(self, end: End) -> Int {
   if end is :start { @from } else { @to }
 }
 
@@ -38,7 +51,13 @@ pub spec fn LongRun.sum_below(self, count: Int, amount: [Int]) -> Int {
 }
 
 // Adds up the amount of the state at one end of each move, for the states below `count`.
-spec fn sum_over_moves(moves: [Move], repeats: [Nat], end: End, amount: [Int], count: Int) -> Int {
+pub spec fn sum_over_moves(
+  moves: [Move],
+  repeats: [Nat],
+  end: End,
+  amount: [Int],
+  count: Int,
+) -> Int {
   moves.sum(move => if move.state_at(end) < min(count, amount.size) {
     move.times(repeats) * amount[move.state_at(end)]
   } else {
@@ -64,7 +83,7 @@ proof fn changes_add_up(moves: [Move], repeats: [Nat], level: [Int], gain: [Int]
 }
 
 // In a balanced run, adding up by moves or by periods comes to the same.
-proof fn sum_by_state(moves: [Move], run: LongRun, end: End, amount: [Int], count: Int) {
+pub proof fn sum_by_state(moves: [Move], run: LongRun, end: End, amount: [Int], count: Int) {
   require 0 <= count <= amount.size, amount.size == run.periods.size, run.balances(moves)
   claim sum_over_moves(moves, run.repeats, end, amount, count) == run.sum_below(count, amount)
 

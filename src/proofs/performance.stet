@@ -1,4 +1,4 @@
-// Why the same number of carts passes through every station.
+// Why the chain is the line's own, and the same number of carts passes through every station.
 part of performance
 
 // A waiting area gains a cart when the station before it works, and loses one when the next does.
@@ -12,16 +12,18 @@ proof fn flow_is_equal(
   require area < spaces.size and run.periods.size == states.size and run.balances(moves)
   require every state in states { line.fits(state.waiting, spaces) }
   require every move in moves { passes_carts(move, states, spaces) }
-  claim carts_through(area, states, spaces, run.periods)
-    == carts_through(area + 1, states, spaces, run.periods)
+  claim rules.time_spent(area, :working, states, run.periods, spaces)
+    == rules.time_spent(area + 1, :working, states, run.periods, spaces)
 
-  chain.gains_equal_losses(
-    moves,
-    run,
-    states.map(state => state.waiting[area]),
-    states.map(state => rules.carts_done(state, spaces, area)),
-    states.map(state => rules.carts_done(state, spaces, area + 1)),
-  )
+  gain = states.map(state => rules.carts_done(state, spaces, area))
+  loss = states.map(state => rules.carts_done(state, spaces, area + 1))
+  chain.gains_equal_losses(moves, run, states.map(state => state.waiting[area]), gain, loss)
+
+  // Both sides count the periods in which a station works.
+  prove run.sum_below(states.size, gain)
+    == rules.time_spent(area, :working, states, run.periods, spaces)
+  prove run.sum_below(states.size, loss)
+    == rules.time_spent(area + 1, :working, states, run.periods, spaces)
 }
 
 proof fn same_work_downstream(solved: Performance, station: Int, later: Int) {
@@ -109,5 +111,80 @@ proof fn new_states_are_reached(
 
   prove every at in known.size..states.size {
     rules.ways_between(states[from], states[at], stations, spaces) > 0
+  }
+}
+
+// Add up the moves into a state by where they end, and again by where they start.
+proof fn balanced_is_steady(
+  states: [State],
+  moves: [Move],
+  run: chain.LongRun,
+  stations: [Station],
+  spaces: [Size],
+) {
+  require run.periods.size == states.size, run.repeats.size == states.size, run.balances(moves)
+  require every move in moves { move.from < states.size and move.to < states.size }
+  require every from in 0..states.size { has_its_moves(from, moves, states, stations, spaces) }
+  claim rules.is_steady(states, run.periods, stations, spaces)
+
+  prove every at in 0..states.size {
+    run.periods[at].value() % rules.ways_from(states[at], stations, spaces) == 0
+      and run.periods[at].value() / rules.ways_from(states[at], stations, spaces)
+        == run.repeats[at].value()
+  } by {
+    chain.periods_are_repeats(moves, run, at)
+  }
+
+  prove every next: State {
+    rules.arrivals(next, states, run.periods, stations, spaces)
+      == rules.time_in(next, states, run.periods)
+  } by {
+    is_next = states.map(state => if state == next { 1 } else { 0 })
+    chain.sum_by_state(moves, run, :finish, is_next, states.size)
+    prove chain.sum_over_moves(moves, run.repeats, :finish, is_next, states.size)
+      == times_into(next, moves, run.repeats, states, states.size)
+    prove run.sum_below(states.size, is_next) == rules.time_in(next, states, run.periods)
+    arrivals_by_origin(next, moves, run.repeats, states, states.size)
+    prove every at in 0..states.size {
+      weight_between(at, next, moves, states)
+        == rules.ways_between(states[at], next, stations, spaces)
+    }
+  }
+}
+
+// How often `next` is entered from the states below `count`.
+spec fn times_into(next: State, moves: [Move], repeats: [Nat], states: [State], count: Int) -> Int {
+  moves.sum(move => if move.from < count and states.get(move.to) == next {
+    move.times(repeats)
+  } else {
+    0
+  })
+}
+
+proof fn arrivals_by_origin(
+  next: State,
+  moves: [Move],
+  repeats: [Nat],
+  states: [State],
+  count: Int,
+) {
+  require 0 <= count <= repeats.size
+  claim times_into(next, moves, repeats, states, count) == range_list(0, count)
+    .sum(from => repeats[from].value() * weight_between(from, next, moves, states))
+
+  if count > 0 {
+    arrivals_by_origin(next, moves, repeats, states, count - 1)
+    one_more_origin(next, moves, repeats, states, count - 1)
+  }
+}
+
+proof fn one_more_origin(next: State, moves: [Move], repeats: [Nat], states: [State], from: Int) {
+  require 0 <= from < repeats.size
+  claim times_into(next, moves, repeats, states, from + 1)
+    == times_into(next, moves, repeats, states, from)
+      + repeats[from].value() * weight_between(from, next, moves, states)
+
+  if moves.size > 0 {
+    one_more_origin(next, moves[..moves.size - 1], repeats, states, from)
   }
 }

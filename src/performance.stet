@@ -61,7 +61,15 @@ pub fn Performance.average_share(self, activity: Activity) -> Fraction {
 }
 
 // The carts that leave the last station in an average period.
-pub fn Performance.output(self) -> Fraction { @share(@spaces.size, :working) }
+pub fn Performance.output(self) -> Fraction {
+  claim result == @carts_a_period()
+
+  @share(@spaces.size, :working)
+}
+
+pub spec fn Performance.carts_a_period(self) -> Fraction {
+  Fraction { numerator: @tallies[@spaces.size].working, denominator: @periods }
+}
 
 // The two rules again, in terms of the fractions that the report is given.
 pub proof fn shares_keep_the_rules(solved: Performance, station: Size) {

@@ -4,10 +4,32 @@ import ./fraction
 import ./line { Station }
 import ./performance { Performance }
 
+part proofs/placement
+
 pub data Survey {
   whole_room: List<Performance>,     // every placement that uses all of the room
   best_by_total: List<Performance>,  // the best that uses no space, one space, and so on
   recommended: Performance,
+}
+
+// Of two placements with the same output, the one with fewer spaces wins. After that it's the one
+// with fewer in the first area where they differ, which leaves them further downstream.
+pub spec fn wins_tie(spaces: [Size], other: [Size]) -> Bool {
+  spaces.sum() < other.sum() or (spaces.sum() == other.sum() and spaces <= other)
+}
+
+pub spec fn outranks(chosen: Performance, other: Performance) -> Bool {
+  other.carts_a_period().is_at_most(chosen.carts_a_period())
+    and if chosen.carts_a_period().is_at_most(other.carts_a_period()) {
+      wins_tie(chosen.spaces, other.spaces)
+    }
+}
+
+// Each placement is further downstream than those after it, so none is there twice.
+pub spec fn is_listed_in_order(options: [Performance]) -> Bool {
+  every later in 0..options.size {
+    every earlier in 0..later { options[earlier].spaces < options[later].spaces }
+  }
 }
 
 pub fn survey(stations: [Station], room: Size) -> Survey {
@@ -24,19 +46,62 @@ pub fn survey(stations: [Station], room: Size) -> Survey {
     }
   }
 
+  // It also wins every tie.
+  claim every spaces: List<Size> {
+    if spaces.size == stations.size - 1 and spaces.sum() <= room {
+      outranks(result.recommended, performance.solve(stations, spaces))
+    }
+  }
+
+  // Each placement of the whole room is listed once, with its own figures, and nothing else is.
+  claim is_listed_in_order(result.whole_room)
+  claim every option in result.whole_room {
+    option.spaces.sum() == room and option == performance.solve(stations, option.spaces)
+  }
+
+  claim every spaces: List<Size> {
+    if spaces.size == stations.size - 1 and spaces.sum() == room {
+      result.whole_room.has(performance.solve(stations, spaces))
+    }
+  }
+
+  // Each number of spaces, from none to the room, has its best placement and that one's figures.
+  claim result.best_by_total.size == room + 1
+  claim every total, best in result.best_by_total {
+    best.spaces.sum() == total and best == performance.solve(stations, best.spaces)
+  }
+
+  claim every spaces: List<Size> {
+    if spaces.size == stations.size - 1 and spaces.sum() <= room {
+      outranks(result.best_by_total[spaces.sum()], performance.solve(stations, spaces))
+    }
+  }
+
   // Placements that leave room unused fit too, and one of them wins if the rest would add nothing.
   var whole_room = List<Performance>(), best_by_total = List<Performance>()
   for total in 0..room + 1 {
     invariant best_by_total.size == total
+    invariant is_listed_in_order(whole_room)
+    invariant every option in whole_room { option.spaces.size == stations.size - 1 }
+    invariant every best in best_by_total { best.spaces.size == stations.size - 1 }
+    invariant every option in whole_room {
+      option.spaces.sum() == total - 1 and option == performance.solve(stations, option.spaces)
+    }
+
+    invariant every spaces: List<Size> {
+      if spaces.size == stations.size - 1 and spaces.sum() == total - 1 {
+        whole_room.has(performance.solve(stations, spaces))
+      }
+    }
+
     invariant every at, best in best_by_total {
       best.spaces.sum() == at and best == performance.solve(stations, best.spaces)
     }
 
     invariant every spaces: List<Size> {
       if spaces.size == stations.size - 1 and spaces.sum() < total {
-        performance.solve(stations, spaces)
-          .output()
-          .is_at_most(best_by_total[spaces.sum()].output())
+        performance.solve(stations, spaces) returns _
+          and outranks(best_by_total[spaces.sum()], performance.solve(stations, spaces))
       }
     }
 
@@ -44,7 +109,22 @@ pub fn survey(stations: [Station], room: Size) -> Survey {
     best_by_total.push(best_of(whole_room))
   }
 
-  Survey { whole_room, recommended: best_of(best_by_total), best_by_total }
+  recommended = best_of(best_by_total)
+  prove every spaces: List<Size> {
+    if spaces.size == stations.size - 1 and spaces.sum() <= room {
+      performance.solve(stations, spaces) returns _
+        and outranks(recommended, performance.solve(stations, spaces))
+    }
+  } by {
+    prove 0 <= spaces.sum() < best_by_total.size
+    prove outranks(recommended, best_by_total[spaces.sum()])
+    if performance.solve(stations, spaces) returns other {
+      prove outranks(best_by_total[spaces.sum()], other)
+      rank_is_transitive(recommended, best_by_total[spaces.sum()], other)
+    }
+  }
+
+  Survey { whole_room, best_by_total, recommended }
 }
 
 // Whether a survey is likely to take more than about ten seconds. The thresholds were measured.
@@ -54,13 +134,16 @@ pub fn is_slow(station_count: Size, room: Size) -> Bool {
 
 fn solve_all(stations: [Station], total: Size) -> List<Performance> {
   require stations.size >= 2
+  claim is_listed_in_order(result)
+  claim every option in result { option.spaces.size == stations.size - 1 }
   claim every option in result {
     option.spaces.sum() == total and option == performance.solve(stations, option.spaces)
   }
 
   claim every spaces: List<Size> {
     if spaces.size == stations.size - 1 and spaces.sum() == total {
-      result.has(performance.solve(stations, spaces))
+      performance.solve(stations, spaces) returns _
+        and result.has(performance.solve(stations, spaces))
     }
   }
 
@@ -69,8 +152,12 @@ fn solve_all(stations: [Station], total: Size) -> List<Performance> {
 
 // Returns the first of those that have the highest output.
 fn best_of(options: [Performance]) -> Performance {
+  proved require every later in 0..options.size {
+    every earlier in 0..later { wins_tie(options[earlier].spaces, options[later].spaces) }
+  }
+
   claim options.has(result)
-  claim every option in options { option.output().is_at_most(result.output()) }
+  claim every option in options { outranks(result, option) }
 
   options[fraction.find_greatest(options.map(option => option.output()))]
 }
@@ -78,6 +165,7 @@ fn best_of(options: [Performance]) -> Performance {
 // Returns every way to share out exactly `total` spaces, starting with those furthest downstream.
 fn placements(area_count: Size, total: Size) -> List<List<Size>> {
   require area_count > 0
+  claim is_in_order(result)
   claim every spaces in result { spaces.size == area_count and spaces.sum() == total }
   claim every spaces: List<Size> {
     if spaces.size == area_count and spaces.sum() == total { result.has(spaces) }
@@ -87,6 +175,8 @@ fn placements(area_count: Size, total: Size) -> List<List<Size>> {
 
   var found = List<List<Size>>()
   for first in 0..total + 1 {
+    invariant is_in_order(found)
+    invariant every spaces in found { spaces.size > 0 and spaces[0] < first }
     invariant every spaces: List<Size> {
       if spaces.size == area_count and spaces.sum() == total and spaces[0] < first {
         found.has(spaces)
@@ -101,6 +191,7 @@ fn placements(area_count: Size, total: Size) -> List<List<Size>> {
 }
 
 fn with_first(first: Size, rests: [List<Size>]) -> List<List<Size>> {
+  claim if is_in_order(rests) { is_in_order(result) }
   claim every spaces: List<Size> {
     result.has(spaces) == (spaces.size > 0 and spaces[0] == first and rests.has(spaces[1..]))
   }

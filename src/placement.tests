@@ -17,6 +17,15 @@ test "equal stations share the room equally, and an odd space goes downstream" {
   expect survey(stations, 3).recommended.spaces == [1, 2]
 }
 
+test "among four equal stations, a tie between mirror images goes downstream" {
+  stations = List.filled(4, station("1/10", "1/2"))
+  expect performance.solve(stations, [1, 1, 0])
+      .output()
+      .compare(performance.solve(stations, [0, 1, 1]).output())
+    == 0
+  expect survey(stations, 2).recommended.spaces == [0, 1, 1]
+}
+
 test "room that adds nothing is left unused" {
   stations = [station("0", "1"), station("1/10", "1/2"), station("0", "1")]
   expect survey(stations, 3).recommended.spaces == [0, 0]

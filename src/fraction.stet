@@ -39,6 +39,10 @@ pub spec fn Fraction.is_at_most(self, other: Fraction) -> Bool {
   @numerator.value() * other.denominator.value() <= other.numerator.value() * @denominator.value()
 }
 
+pub spec fn Fraction.equals(self, other: Fraction) -> Bool {
+  @is_at_most(other) and other.is_at_most(self)
+}
+
 pub proof fn order_is_transitive(low: Fraction, middle: Fraction, high: Fraction) {
   claim if low.is_at_most(middle) and middle.is_at_most(high) { low.is_at_most(high) }
 }
@@ -66,17 +70,39 @@ pub fn Fraction.divided_by(self, divisor: Fraction) -> Fraction {
 
 // Returns none if `other` is larger.
 pub fn Fraction.minus(self, other: Fraction) -> Fraction? {
+  claim (result is not none) == other.is_at_most(self)
+  claim if result is some(difference) {
+    difference.numerator.value()
+        == @numerator.value() * other.denominator.value()
+          - other.numerator.value() * @denominator.value()
+      and difference.denominator.value() == @denominator.value() * other.denominator.value()
+  }
+
   numerator = try @numerator.mul(other.denominator).checked_sub(other.numerator.mul(@denominator))
   Fraction { numerator, denominator: @denominator.mul(other.denominator) }
 }
 
 pub fn Fraction.reduced(self) -> Fraction {
+  claim result.equals(self)
+
   common = @numerator.gcd(@denominator)
-  Fraction { numerator: quotient(@numerator, common), denominator: quotient(@denominator, common) }
+  Fraction {
+    numerator: without_factor(@numerator, common),
+    denominator: without_factor(@denominator, common),
+  }
 }
 
-fn quotient(dividend: Nat, divisor: Nat) -> Nat {
-  (dividend.div_rem(divisor) else panic("a denominator and its factors aren't zero")).quotient
+// The library doesn't prove its gcd, so this checks that the factor really is one.
+fn without_factor(number: Nat, factor: Nat) -> Nat {
+  claim result.value() * factor.value() == number.value() and factor.value() > 0
+
+  division = divide(number, factor)
+  if not division.remainder.is_zero() { panic("a common factor leaves no remainder") }
+  division.quotient
+}
+
+fn divide(dividend: Nat, divisor: Nat) -> big.NatDivision {
+  dividend.div_rem(divisor) else panic("a denominator and its factors aren't zero")
 }
 
 // Writes the fraction in lowest terms, as in 3/4, or as a whole number if it is one.
@@ -89,10 +115,16 @@ pub fn Fraction.exact(self) -> Text {
 pub fn Fraction.decimal(self, places: Size) -> Text {
   require places > 0
 
-  scaled = @numerator.mul(Nat.from_u64(10).pow(places))
-  rounded = quotient(scaled.add(@denominator.shr(1)), @denominator)
-  digits = rounded.decimal().pad_start(places + 1, '0')
+  digits = @nearest(Nat.from_u64(10).pow(places)).decimal().pad_start(places + 1, '0')
   "{digits[..digits.size - places]}.{digits[digits.size - places..]}"
+}
+
+// Returns the whole number that's nearest to this fraction times `scale`. A half is rounded up.
+fn Fraction.nearest(self, scale: Nat) -> Nat {
+  spec excess = result.value() * @denominator.value() - @numerator.value() * scale.value()
+  claim -@denominator.value() < 2 * excess <= @denominator.value()
+
+  divide(@numerator.mul(scale).add(@denominator.shr(1)), @denominator).quotient
 }
 
 pub fn Fraction.percent(self) -> Text { "{@times(Fraction(100, 1)).decimal(2)}%" }

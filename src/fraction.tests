@@ -1,4 +1,5 @@
 type Denominator = u16 where it > 0
+type Thousandths = u64 where it < 1000
 
 test "a number can be a decimal, a percentage or a ratio" {
   expect parse(each("0.05", ".050", "5%", "5.0%", "1/20", "2/40")) == Fraction(1, 20)
@@ -6,7 +7,22 @@ test "a number can be a decimal, a percentage or a ratio" {
   expect parse("1") == Fraction(1, 1)
 }
 
+test "a decimal or a percentage is read exactly" (whole: u8, thousandths: Thousandths) {
+  written = "{whole}.{thousandths.zero_pad(3)}"
+  scaled = u64(whole) * 1000 + thousandths
+  expect parse(written) == Fraction(scaled, 1000).reduced()
+  expect parse("{written}%") == Fraction(scaled, 100_000).reduced()
+}
+
+test "a number can have 5,000 digits, and no more" {
+  nines = "9".repeat(5000)
+  expect parse("1/{nines}")?.exact() == "1/{nines}"
+  expect parse(".{nines}")?.exact() == "{nines}/1{"0".repeat(5000)}"
+  expect parse(each("1/9{nines}", "9{nines}/1", ".9{nines}", ".9{nines}%")) is none
+}
+
 test "anything else is refused" {
+  expect parse(each(".+5", ".-5", "0._5", "1_0/20", "1/-2", "0. 5", "5%%")) is none
   expect parse(each("", ".", "%", "-0.1", "1/0", "1/", "/2", "1/2/3", "1/2%", "0.1.2", "1e-3"))
     is none
 }
@@ -14,6 +30,12 @@ test "anything else is refused" {
 test "an exact fraction reads back as the same number" (numerator: u16, denominator: Denominator) {
   value = Fraction(numerator, denominator)
   expect parse(value.exact()) is some(read_back) and read_back.compare(value) == 0
+}
+
+test "a reduced fraction has no common factor left" (numerator: u16, denominator: Denominator) {
+  common = Int(numerator).gcd(denominator)
+  expect Fraction(numerator, denominator).reduced()
+    == Fraction(u64(numerator / common), u64(denominator / common))
 }
 
 test "a decimal is within half of its last place" (numerator: u16, denominator: Denominator) {

@@ -12,17 +12,49 @@ pub data Advice {
   best_station: Size?,  // none if no trial adds any output
 }
 
+// A repair lasts 1 / restart periods on average. The improved one lasts `1 - cut` times as long, or
+// one period if that's more.
+pub spec fn saves(cut: Chance, restart: Chance, improved: Chance) -> Bool {
+  // The shortened repair lasts `time / unit` periods.
+  time = (cut.denominator.value() - cut.numerator.value()) * restart.denominator.value()
+  unit = cut.denominator.value() * restart.numerator.value()
+  improved.denominator.value() * unit == max(time, unit) * improved.numerator.value()
+}
+
+// The same line, but for one station's chance of restarting.
+pub spec fn with_restart(stations: [Station], at: Int, restart: Chance) -> [Station] {
+  require 0 <= at < stations.size, not restart.is_zero()
+
+  stations.with_item_at(at, Station { ..stations[at], restart })
+}
+
 // `cut` is the share of a station's average repair time that would be saved.
 pub fn advise(stations: [Station], current: Performance, cut: Chance) -> Advice {
   require stations.size == current.spaces.size + 1
   claim result.trials.size == stations.size
-  claim every at, trial in result.trials { trial == try_repair(stations, current.spaces, at, cut) }
+
+  // Each trial shortens just one station's repairs by the cut, and keeps the placement.
+  claim every at, trial in result.trials { saves(cut, stations[at].restart, trial.restart) }
+  claim every at, trial in result.trials {
+    trial.output
+      == performance.solve(with_restart(stations, at, trial.restart), current.spaces).output()
+  }
+
+  // An improvement never makes a repair slower.
+  claim every at, trial in result.trials { stations[at].restart.is_at_most(trial.restart) }
 
   // The advised repair really adds output, and no other adds more.
   claim if result.best_station is some(at) {
     at < result.trials.size
       and not result.trials[at].output.is_at_most(current.output())
       and every trial in result.trials { trial.output.is_at_most(result.trials[at].output) }
+  }
+
+  // A tie goes to the station furthest upstream.
+  claim if result.best_station is some(at) {
+    every earlier in 0..at {
+      not result.trials[at].output.is_at_most(result.trials[earlier].output)
+    }
   }
 
   // A repair that would help is never passed over.
@@ -41,14 +73,22 @@ pub fn advise(stations: [Station], current: Performance, cut: Chance) -> Advice 
 }
 
 fn try_repair(stations: [Station], spaces: [Size], at: Size, cut: Chance) -> Trial {
+  claim saves(cut, stations[at].restart, result.restart)
+  claim stations[at].restart.is_at_most(result.restart)
+  claim result.output
+    == performance.solve(with_restart(stations, at, result.restart), spaces).output()
+
   restart = quicker(stations[at].restart, cut)
   var improved = copy stations
   improved[at].restart = restart
   Trial { restart, output: performance.solve(improved, spaces).output() }
 }
 
-// A repair lasts 1 / restart periods on average, and can't take less than one.
 fn quicker(restart: Chance, cut: Chance) -> Chance {
+  require not restart.is_zero()
+  claim saves(cut, restart, result)
+  claim restart.is_at_most(result)
+
   one = Fraction(1, 1)
   kept = one.minus(cut) else panic("a chance is at most one")
   if restart.compare(kept) >= 0 { one } else { restart.divided_by(kept).reduced() }

@@ -80,6 +80,8 @@ fn Findings.placements(self) -> Text {
 }
 
 fn Findings.ranked(self) -> List<Performance> {
+  claim is_permutation(result, @survey.whole_room)
+
   var ranked = @survey.whole_room
   ranked.sort_with((a, b) => a.output().compare(b.output()) > 0)
   ranked

@@ -29,6 +29,18 @@ test "a chance far too small for a float still counts" {
   expect solve(stations, [1, 1]).output().exact() == "1{zeros}0/1{zeros}1"
 }
 
+// Where a line can get to depends only on which of its chances are 0 or 1. So these are all the
+// kinds of line that there are, and solving would panic if one had two long runs.
+test "every kind of line has one long run" {
+  set_time_limit(120s)
+  kinds = ["0", "1/2", "1"].flat_map(stop => ["1/2", "1"].map(restart => station(stop, restart)))
+  spaces: List<Size> = each([0, 0], [1, 2], [2, 1], [0, 0, 0], [1, 0, 1], [0, 2, 0])
+  for code in 0..kinds.size.pow(spaces.size + 1) {
+    stations = List.filled_by(spaces.size + 1, at => kinds[code / kinds.size.pow(at) % kinds.size])
+    expect not solve(stations, spaces).output().is_zero()
+  }
+}
+
 type Space = Size where it <= 2
 
 test "every share agrees with the plain model" (drawn: DrawnLine, drawn_spaces: [Space; 3]) {

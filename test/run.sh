@@ -27,13 +27,33 @@ Finishing,3%,30%
 END
 
 expect_exit 0 "$PROGRAM" chairs.csv --room 6
-expect_text out 'Best placement: Cutting [2] Sanding [3] Assembly [1] Finishing'
+cat > expected <<'END'
+Best placement: Cutting [2] Sanding [3] Assembly [1] Finishing
+Output: 0.745637 carts a period
+Best repair improvement: Sanding, +0.013668 carts a period
+
+Each station's time, with the best placement
+Station    Working  Broken  Blocked  Starved
+Cutting     74.56%   5.97%   19.47%    0.00%
+Sanding     74.56%  18.64%    3.23%    3.57%
+Assembly    74.56%   1.49%    5.62%   18.33%
+Finishing   74.56%   7.46%    0.00%   17.98%
+END
+head -n 10 out | diff expected -
 
 expect_exit 1 "$PROGRAM" missing.csv --room 1
 expect_text err 'no such file or folder'
 
 expect_exit 2 "$PROGRAM" chairs.csv
 expect_text err --room
+
+# The report can't be written if standard output is closed, or if the disk is full.
+expect_exit 3 sh -c '"$PROGRAM" chairs.csv --room 1 >&-'
+expect_text err 'carts: the report is incomplete'
+if [ -c /dev/full ]; then
+  expect_exit 3 sh -c '"$PROGRAM" chairs.csv --room 1 > /dev/full'
+  expect_text err 'the disk is full'
+fi
 
 expect_exit 0 "$PROGRAM" --help
 expect_text out usage

@@ -1,5 +1,5 @@
 import ./plain_model
-import ./samples { DrawnLine, station }
+import ./samples { DrawnLine, FineLine, station }
 
 fn Performance.exact_shares(self, at: Size) -> Text {
   Activity.all.map(activity => @share(at, activity).exact()).join(" ")
@@ -43,16 +43,38 @@ test "every kind of line has one long run" {
 
 type Space = Size where it <= 2
 
-test "every share agrees with the plain model" (drawn: DrawnLine, drawn_spaces: [Space; 3]) {
-  set_time_limit(120s)
-  stations = drawn.stations()
-  spaces = drawn_spaces[..stations.size - 1].map(space => Size(space))
+fn expect_plain_shares(stations: [Station], spaces: [Size]) {
   solved = solve(stations, spaces)
   for at, expected in plain_model.shares(stations, spaces) {
     for activity in Activity.all {
       expect (plain_model.float(solved.share(at, activity)) - expected[Int(activity)]).abs() < 1e-9
     }
   }
+}
+
+test "every share agrees with the plain model" (drawn: DrawnLine, drawn_spaces: [Space; 3]) {
+  set_time_limit(120s)
+  stations = drawn.stations()
+  expect_plain_shares(stations, drawn_spaces[..stations.size - 1].map(space => Size(space)))
+}
+
+// The plain model's time grows with the product of the areas' sizes.
+type WideSpace = Size where it <= 12
+type RoomyAreas = [WideSpace; 3] where (it[0] + 1) * (it[1] + 1) * (it[2] + 1) <= 26
+
+test "the plain model agrees for finer chances and larger areas" (
+  drawn: FineLine,
+  areas: RoomyAreas,
+) {
+  set_time_limit(120s)
+  stations = drawn.stations()
+  expect_plain_shares(stations, areas[..stations.size - 1].map(space => Size(space)))
+}
+
+test "the plain model agrees on the example line, with one large area or several" {
+  set_time_limit(120s)
+  spaces: List<Size> = each([2, 3, 1], [12, 0, 1], [0, 12, 0], [1, 0, 12], [7, 6])
+  expect_plain_shares(samples.furniture_line()[..spaces.size + 1], spaces)
 }
 
 // These are exact, and the solver relies on neither.

@@ -1,5 +1,6 @@
 // A slow model of the line, written from README.md's words, that shares no logic with the program.
-// It pushes floating-point chances forward a period at a time, until they stop changing.
+// It finds the chances that a period leaves as they were, by Gaussian elimination in floating
+// point.
 import ./fraction { Fraction }
 import ./line { Activity, Station }
 
@@ -68,21 +69,41 @@ fn settled_chances(stations: [Station], spaces: [Size]) -> List<(Floor, F64)> {
     visited += 1
   }
 
-  var chances = List.filled(floors.size, 0.0)
-  chances[0] = 1.0
-  loop {
-    // Only half of each chance moves on, so that a line with a fixed rhythm settles too.
-    var next = chances.map(chance => chance / 2.0)
-    for (from, to, chance) in steps { next[to] += chances[from] * chance / 2.0 }
-
-    var change = 0.0
-    for at, chance in chances { change += (next[at] - chance).abs() }
-    if change < 1e-13 {
-      return List.filled_by(floors.size, at => (floors[at], next[at]))
-    }
-
-    chances = next
+  // Each floor's row says that a period leaves its chance as it was. The last of those follows from
+  // the others, so that row says instead that the chances total one.
+  count = floors.size
+  var rows = List.filled(count, List.filled(count + 1, 0.0))
+  for (from, to, chance) in steps {
+    rows[to][from] += chance
+    rows[from][from] -= chance
   }
+
+  rows[count - 1] = List.filled(count + 1, 1.0)
+  chances = eliminate(rows)
+  List.filled_by(count, at => (floors[at], chances[at]))
+}
+
+// Solves the equations, each of which has its total in the last column.
+fn eliminate(take rows: List<List<F64>>) -> List<F64> {
+  count = rows.size
+  for at in 0..count {
+    largest = rows[at..].find_max_by(row => row[at].abs()) else panic("a row is left")
+    rows.swap(at, at + largest)
+    for below in at + 1..count {
+      factor = rows[below][at] / rows[at][at]
+      if factor == 0.0 { continue }
+      for column in at..=count { rows[below][column] -= factor * rows[at][column] }
+    }
+  }
+
+  var values = List.filled(count, 0.0)
+  for at, row in reverse rows {
+    var rest = row[count]
+    for later in at + 1..count { rest -= row[later] * values[later] }
+    values[at] = rest / row[at]
+  }
+
+  values
 }
 
 // Returns each station's long-run shares, in the order of `Activity.all`.

@@ -21,3 +21,18 @@ pub fn DrawnLine.stations(self) -> List<Station> {
   used = @quarters[..if @has_fourth { 4 } else { 3 }]
   used.map(((stop, restart)) => station("{stop}/4", "{restart}/4"))
 }
+
+// Each chance is drawn as the ways for it and against it, so its denominator can be anything up
+// to 510.
+pub type Ways = u8 where it > 0
+pub data FineStation { stop: (u8, Ways), restart: (Ways, u8) }
+pub data FineLine { benches: [FineStation; 4], has_fourth: Bool }
+
+pub fn FineLine.stations(self) -> List<Station> {
+  used = @benches[..if @has_fourth { 4 } else { 3 }]
+  used.map(
+    bench => station(odds(bench.stop.0, bench.stop.1), odds(bench.restart.0, bench.restart.1))
+  )
+}
+
+fn odds(ways_for: Int, ways_against: Int) -> Text { "{ways_for}/{ways_for + ways_against}" }

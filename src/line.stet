@@ -131,7 +131,6 @@ pub fn State.outcomes(self, stations: [Station], spaces: [Size]) -> List<Outcome
   spec waiting = after_work.waiting
   var outcomes: List<Outcome> = [Outcome { state: after_work, weight: Nat.from_u64(1) }]
   for at, station in stations {
-    invariant every outcome in outcomes { outcome.state.waiting == waiting }
     invariant total_weight(outcomes) == rules.ways_from(self, stations[..at], spaces)
     invariant every next: State {
       weight_like(next, outcomes, at) == rules.condition_ways(self, next, stations[..at], spaces)

@@ -81,17 +81,9 @@ pub fn survey(stations: [Station], room: Size) -> Survey {
   var whole_room = List<Performance>(), best_by_total = List<Performance>()
   for total in 0..room + 1 {
     invariant best_by_total.size == total
-    invariant is_listed_in_order(whole_room)
-    invariant every option in whole_room { option.spaces.size == stations.size - 1 }
     invariant every best in best_by_total { best.spaces.size == stations.size - 1 }
     invariant every option in whole_room {
       option.spaces.sum() == total - 1 and option == performance.solve(stations, option.spaces)
-    }
-
-    invariant every spaces: List<Size> {
-      if spaces.size == stations.size - 1 and spaces.sum() == total - 1 {
-        whole_room.has(performance.solve(stations, spaces))
-      }
     }
 
     invariant every at, best in best_by_total {
@@ -116,10 +108,7 @@ pub fn survey(stations: [Station], room: Size) -> Survey {
         and outranks(recommended, performance.solve(stations, spaces))
     }
   } by {
-    prove 0 <= spaces.sum() < best_by_total.size
-    prove outranks(recommended, best_by_total[spaces.sum()])
     if performance.solve(stations, spaces) returns other {
-      prove outranks(best_by_total[spaces.sum()], other)
       rank_is_transitive(recommended, best_by_total[spaces.sum()], other)
     }
   }
@@ -175,7 +164,6 @@ fn placements(area_count: Size, total: Size) -> List<List<Size>> {
 
   var found = List<List<Size>>()
   for first in 0..total + 1 {
-    invariant is_in_order(found)
     invariant every spaces in found { spaces.size > 0 and spaces[0] < first }
     invariant every spaces: List<Size> {
       if spaces.size == area_count and spaces.sum() == total and spaces[0] < first {

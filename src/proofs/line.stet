@@ -23,8 +23,5 @@ proof fn all_stations_decide(next: State, outcomes: [Outcome], waiting: [Int]) {
 
   if outcomes.last() is some(last) {
     all_stations_decide(next, outcomes[..outcomes.size - 1], waiting)
-    prove if next.waiting == waiting and last.is_like(next, waiting.size + 1) {
-      last.state.is_broken == next.is_broken
-    }
   }
 }

@@ -104,14 +104,6 @@ proof fn new_states_are_reached(
   }
 
   claim rules.are_reached(states, stations, spaces)
-
-  prove every outcome in outcomes {
-    line.weight_of(outcome.state, outcomes) >= outcome.weight.value()
-  }
-
-  prove every at in known.size..states.size {
-    rules.ways_between(states[from], states[at], stations, spaces) > 0
-  }
 }
 
 // Add up the moves into a state by where they end, and again by where they start.

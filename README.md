@@ -36,7 +36,7 @@ It goes on to compare each station's repair improvement, every placement of the 
 - `--repair-cut 25%` sets how much of a station's average repair time an improvement would save. It's 10% otherwise. No repair takes less than one period.
 - `-` in place of the file reads standard input.
 
-It exits with 1 if the stations can't be read, 2 for a wrong command line, and 3 if the report can't be written.
+It exits with 1 if the stations can't be read, 2 for a wrong command line, and 3 if the report can't be written. A closed pipe, as with `| head`, ends it quietly with 141.
 
 The room has no limit, but the time grows steeply with it, and with the digits in the chances. On four cores, the example takes half a second for 6 carts, 15 seconds for 10, and about a minute and 130 MB for 12. Its first three stations take 6 seconds for 20.
 
@@ -53,14 +53,30 @@ The first station is never starved, and the last is never blocked. At the end of
 
 ## What's proved, checked and tested
 
-**Proved,** for every line and every room:
+The proofs refer to src/rules.stet, which restates "How a period goes" and shares no code with the program. That it says the same as those words is for a reader to judge.
 
+**Proved,** for every line and every placement or room that's solved:
+
+- Each station's activity in a period is the one described above, and no station is idle unless one is broken.
+- Every way that a period can end gets exactly the chance that the stations' own chances give it, and those chances total one.
 - No waiting area ever holds more carts than it has space for, or fewer than none.
+- A placement's figures come from a steady state of that line: a spread of time over states that the empty line can reach, which one more period leaves exactly as it was. All of that time is counted under the right heading. This rests on the balance check below.
 - Each station's working, broken, blocked and starved shares total exactly one.
-- Long-run flow is exactly equal through every station. This is derived from the balance check below.
-- The recommended placement fits the room, and none that fits, even with room left over, is solved to a higher output.
-- The advised repair adds output, and no other station's trial adds more. If none is advised, no trial adds any. Working out each trial's improved chance is only tested.
+- Long-run flow is exactly equal through every station. This rests on the balance check too.
+- The recommended placement fits the room, and none that fits, even with room left over, has a higher output. Ties are settled as NOTES.md says.
+- The list of placements has each one that uses the whole room, once and with its own figures. The list of smaller rooms has the best placement of each number of spaces.
+- Each repair trial is the same line and placement with one station's average repair shortened by the cut, though not below one period, and never lengthened.
+- The advised repair adds output, no other station's trial adds more, and a tie goes upstream. If none is advised, no trial adds any.
+- The mean time blocked or starved is the mean over the stations, and a figure is rounded to the nearest, with a half going up.
 
-**Checked on every run.** The equation solver isn't proved. Instead, a proved check confirms that in its answer each state of the line is entered exactly as often as it's left. The program also checks that the line has only one long run. It stops without a report if either check fails.
+**Checked on every run.** The command stops without a report if one of these fails.
 
-**Only tested:** that the activities and chances in each period are the ones described above, and that lost time goes under the right heading. Both are compared with a separate plain model, and with lines worked out by hand. Reading the file, and sorting, averaging, rounding and printing the report, are only tested too.
+- The equation solver isn't proved. Instead, a proved check confirms that in its answer each state of the line is entered exactly as often as it's left.
+- The line has only one long run. This check is only tested. That such a line's steady state is its long-run average is the standard theorem on Markov chains, and isn't proved here.
+- Reducing a fraction divides both of its parts exactly, so it keeps its value.
+
+**Only tested:**
+
+- That the solver finishes, and that no valid line fails those checks. The tests solve every mix of certain, impossible and uncertain chances in a few small placements. They also compare the shares with a separate plain model's, for chances with denominators up to 510 and areas of up to 12 spaces.
+- Reading the file and the command line, passing what was read to the proved code, and the exit codes.
+- Sorting the placements best first, reaching lowest terms, and writing each figure in its place in the report, with the right number of decimals and each repair's gain. Whole reports are compared with ones that were worked out by hand or by a separate program.

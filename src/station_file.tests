@@ -16,6 +16,11 @@ test "reads a spreadsheet's export, with its columns in any order" {
   expect described(parse(text)) == "Cắt 0 1; Chà, nhám 1 1/2; Sơn 0 1"
 }
 
+test "other columns are ignored, even if two have the same heading" {
+  text = "station,stop,unit,restart,unit\nA,2%,h,1/4,h\nB,5%,h,1/5,h\nC,0,,1,\n"
+  expect described(parse(text)) == "A 1/50 1/4; B 1/20 1/5; C 0 1"
+}
+
 test "a line has three or four stations" {
   expect parse("") fails Problem.wrong_count(0)
   expect parse(first_two) fails Problem.wrong_count(2)

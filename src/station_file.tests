@@ -1,3 +1,5 @@
+import random
+
 const first_two = "station,stop,restart\nCutting,2%,1/4\nSanding,0.05,0.2\n"
 
 fn described(stations: [Station]) -> Text {
@@ -19,6 +21,41 @@ test "reads a spreadsheet's export, with its columns in any order" {
 test "other columns are ignored, even if two have the same heading" {
   text = "station,stop,unit,restart,unit\nA,2%,h,1/4,h\nB,5%,h,1/5,h\nC,0,,1,\n"
   expect described(parse(text)) == "A 1/50 1/4; B 1/20 1/5; C 0 1"
+}
+
+// The headings come from a short list, so that they often repeat.
+const other_headings: List<Text> = ["", " ", "note", " Note", "ghi chú", "stops", "stop, restart"]
+
+type OtherHeading = Size where it < other_headings.size
+data OtherColumn { heading: OtherHeading, cells: [Text; 3] }
+
+fn needed_columns() -> List<List<Text>> {
+  [["station", "A", "B", "C"], ["stop", "2%", "5%", "0"], ["restart", "1/4", "1/5", "1"]]
+}
+
+// Returns a file that has all of these columns, in an order that the seed chooses.
+fn sheet(take columns: List<List<Text>>, others: [OtherColumn], seed: u64) -> Text {
+  for other in others {
+    columns.push([other_headings[other.heading]] + other.cells[..])
+  }
+
+  var rng = random.new(seed), writer = csv.Writer.for_programs(',')
+  rng.shuffle(edit columns)
+  for row in 0..4 { writer.write_row(columns.map(column => column[row])) }
+  writer.take_text()
+}
+
+test "the stations depend only on their three columns" (others: List<OtherColumn>, seed: u64) {
+  expect described(parse(sheet(needed_columns(), others, seed))) == "A 1/50 1/4; B 1/20 1/5; C 0 1"
+}
+
+test "a needed column can't be missing or repeated" (others: List<OtherColumn>, seed: u64) {
+  var columns = needed_columns()
+  column = columns.remove(each(0..3))
+  expect parse(sheet(columns, others, seed)) fails _
+
+  second = [" {column[0].upper_ascii()}"] + column[1..]
+  expect parse(sheet(columns + [column, second], others, seed)) fails _
 }
 
 test "a line has three or four stations" {

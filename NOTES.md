@@ -16,6 +16,6 @@
 - A station that has neither work to do nor room to put it counts as starved.
 - Among placements with exactly the same output, the one that uses the fewest spaces is recommended, and then the one that has them furthest downstream: the fewest in the first waiting area, and then in the second.
 - If several stations' quicker repairs add exactly the same output, the one furthest upstream is named. If none adds any, none is named.
-- Every station needs a name of its own, ignoring case. The file's columns may come in any order, and other columns are ignored.
+- Every station needs a name of its own, ignoring case. The file has to have each of its three columns once, in any order. Other columns are ignored, whatever their headings, but every row needs a cell for each.
 - Printed figures are each rounded to the nearest, with a half going up, so a station's printed shares can miss 100% by a hundredth or two.
 - A number in a chance can have up to 5,000 digits.

@@ -6,9 +6,11 @@ import ./line { Chance, Station }
 
 data Row { station: Text, stop: Text, restart: Text }
 
-Row is csv.Csv
-
-pub type Problem = wrong_count(Size) | bad_row(line_number: Size, Mistake)
+pub type Problem =
+  | missing_column(Text)
+  | repeated_column(Text)
+  | wrong_count(Size)
+  | bad_row(line_number: Size, Mistake)
 
 pub table Mistake | message: Str {
   no_name         | "the station has no name"
@@ -21,6 +23,8 @@ pub table Mistake | message: Str {
 pub Problem is Shown {
   fn text(self) -> Text {
     match self {
+      :missing_column(name) => "the first row has no column named {name}"
+      :repeated_column(name) => "the first row has more than one column named {name}"
       :wrong_count(count) => "expected 3 or 4 stations, but found {count}"
       :bad_row(line_number, mistake) => "line {line_number}: {mistake.message}"
     }
@@ -30,10 +34,22 @@ pub Problem is Shown {
 pub fn parse(text: Str) -> List<Station> {
   claim if succeeds { 3 <= result.size <= 4 }
 
-  var reader = csv.named_reader(text, ','), stations = List<Station>(), names = Set<Text>()
-  reader.rename_columns(name => name.trim().lower_ascii())
+  // csv.named_reader would refuse a repeated heading, even among the columns that are ignored.
+  var reader = csv.reader(text, ',')
+  if not reader.next() { fail Problem.wrong_count(0) }
+  headings = reader.row.map(heading => heading.trim().lower_ascii())
+  name_at = find_column(headings, "station")
+  stop_at = find_column(headings, "stop")
+  restart_at = find_column(headings, "restart")
+
+  var stations = List<Station>(), names = Set<Text>()
   while reader.next() {
-    row = reader.decode<Row>()
+    cells = reader.row
+    if cells.size != headings.size {
+      fail csv.ParseError { line: reader.line, kind: :wrong_cell_count }
+    }
+
+    row = Row { station: cells[name_at], stop: cells[stop_at], restart: cells[restart_at] }
     station = row.to_station() catch mistake { fail Problem.bad_row(reader.line, mistake) }
     if not names.add(unicode.name_key(station.name)) {
       fail Problem.bad_row(reader.line, :repeated_name)
@@ -44,6 +60,12 @@ pub fn parse(text: Str) -> List<Station> {
 
   if stations.size is not 3..=4 { fail Problem.wrong_count(stations.size) }
   stations
+}
+
+fn find_column(headings: [Text], name: Str) -> Size {
+  at = headings.find(name) else fail Problem.missing_column(name)
+  if headings[at + 1..].has(name) { fail Problem.repeated_column(name) }
+  at
 }
 
 fn Row.to_station(self) -> Station {

@@ -49,13 +49,19 @@ test "the stations depend only on their three columns" (others: List<OtherColumn
   expect described(parse(sheet(needed_columns(), others, seed))) == "A 1/50 1/4; B 1/20 1/5; C 0 1"
 }
 
+fn complaint(text: Str) -> Text? {
+  _ = parse(text) catch e { return "{e}" }
+  none
+}
+
 test "a needed column can't be missing or repeated" (others: List<OtherColumn>, seed: u64) {
   var columns = needed_columns()
   column = columns.remove(each(0..3))
-  expect parse(sheet(columns, others, seed)) fails _
+  expect complaint(sheet(columns, others, seed)) == "the first row has no column named {column[0]}"
 
   second = [" {column[0].upper_ascii()}"] + column[1..]
-  expect parse(sheet(columns + [column, second], others, seed)) fails _
+  expect complaint(sheet(columns + [column, second], others, seed))
+    == "the first row has more than one column named {column[0]}"
 }
 
 test "a line has three or four stations" {
@@ -76,4 +82,8 @@ test "a mistake is reported with its line" {
 
 test "a decimal comma isn't taken for two chances" {
   expect parse("{first_two}c,0,1,0,5") fails csv.ParseError { line: 4, kind: :wrong_cell_count }
+}
+
+test "a row that lacks a cell is refused" {
+  expect parse("{first_two}c,0") fails csv.ParseError { line: 4, kind: :wrong_cell_count }
 }

@@ -145,11 +145,27 @@ test "a name can't send control codes to the terminal" with scenarios {
   })
 }
 
+const warning = "carts: this much room may take a long time to solve exactly\n"
+
 test "a large room gets a warning, and is still solved" with scenarios {
   with_tool(() => {
     outcome = run_command("- --room 10", input: "{lone_sander}Packing,0,1\n")
-    expect outcome.stderr == "carts: this much room may take a long time to solve exactly\n"
+    expect outcome.stderr == warning
     expect outcome.exit_code == 0 and outcome.stdout.contains("Left unused: 10 spaces")
+  })
+}
+
+// Only the sander ever stops, which keeps this quick. If all four did, it would take over a minute.
+test "a spreadsheet's 15 digits get the warning with less room" with scenarios {
+  stations = """
+    station,stop,restart
+    Cutting,0,0.243902439024391
+    Sanding,0.052631578947368,0.196078431372549
+    Assembly,0,0.476190476190476
+    Finishing,0,0.294117647058824
+    """
+  with_tool(() => {
+    expect run_command("- --room 9", input: stations).stderr == warning
   })
 }
 

@@ -169,6 +169,26 @@ test "a spreadsheet's 15 digits get the warning with less room" with scenarios {
   })
 }
 
+// Once every station can stop, a thousand digits in any of these places make a long wait.
+test "one long number brings the warning, wherever it is" with scenarios {
+  set_time_limit(120s)
+  (count, room) = each((3, 12), (4, 6))
+  (sander, place) = (each(0..count), each(0..3))
+  is_long = each(false, true)
+  var numbers: List<Text> = ["0.1", "0.2", "0.3"]
+  if is_long { numbers[place].add("7".repeat(1000)) }
+
+  var stations = "station,stop,restart\n"
+  for at in 0..count {
+    stations.add(if at == sander { "{at},{numbers[0]},{numbers[1]}\n" } else { "{at},0,1\n" })
+  }
+
+  with_tool(() => {
+    outcome = run_command("- --room {room} --repair-cut {numbers[2]}", input: stations)
+    expect outcome.exit_code == 0 and outcome.stderr == if is_long { warning } else { "" }
+  })
+}
+
 fn refusal(message: Str) -> CommandResult {
   CommandResult { exit_code: 1, stderr: "carts: {message}\n" }
 }

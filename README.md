@@ -38,7 +38,7 @@ It goes on to compare each station's repair improvement, every placement of the 
 
 It exits with 1 if the stations can't be read, 2 for a wrong command line, and 3 if the report can't be written. A closed pipe, as with `| head`, ends it quietly with 141.
 
-The room has no limit, but the time grows steeply with it, and with the digits in the chances. On four cores, the example takes half a second for 6 carts, 15 seconds for 10, and about a minute and 130 MB for 12. Its first three stations take 6 seconds for 20.
+The room has no limit, but the time grows steeply with it, and with the digits in the chances. On four cores, the example takes half a second for 6 carts, 15 seconds for 10, and about a minute and 130 MB for 12. Its first three stations take 6 seconds for 20. With 15 digits in each chance, as a spreadsheet may export them, a run takes about 25 times as long. If it may take more than about ten seconds, the command first says so on standard error.
 
 ## How a period goes
 

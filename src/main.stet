@@ -5,6 +5,7 @@ import cli
 import error
 import io
 import system
+import ./effort
 import ./placement
 import ./repair
 import ./report { Findings }
@@ -37,8 +38,10 @@ fn main() -> u8 {
   )
 
   stations = station_file.parse(read_text(options.file)) catch e { return complain(1, "{e}") }
-  if placement.is_slow(stations.size, options.room) {
-    Log.line("carts: this much room may take a long time to solve exactly")
+  if effort.may_be_slow(stations, options.room, cut) {
+    Log.line(
+      "carts: this may take a long time to solve exactly; less room or fewer digits is quicker"
+    )
   }
 
   survey = placement.survey(stations, options.room)

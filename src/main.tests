@@ -145,7 +145,8 @@ test "a name can't send control codes to the terminal" with scenarios {
   })
 }
 
-const warning = "carts: this much room may take a long time to solve exactly\n"
+const warning =
+  "carts: this may take a long time to solve exactly; less room or fewer digits is quicker\n"
 
 test "a large room gets a warning, and is still solved" with scenarios {
   with_tool(() => {

@@ -116,11 +116,6 @@ pub fn survey(stations: [Station], room: Size) -> Survey {
   Survey { whole_room, best_by_total, recommended }
 }
 
-// Whether a survey is likely to take more than about ten seconds. The thresholds were measured.
-pub fn is_slow(station_count: Size, room: Size) -> Bool {
-  room >= if station_count <= 3 { 22 } else { 10 }
-}
-
 fn solve_all(stations: [Station], total: Size) -> List<Performance> {
   require stations.size >= 2
   claim is_listed_in_order(result)

@@ -33,7 +33,11 @@ fn parse_decimal(text: Str) -> Fraction? {
   Fraction { numerator, denominator: Nat.from_u64(10).pow(places.size) }
 }
 
-pub fn Fraction.is_zero(self) -> Bool { @numerator.is_zero() }
+pub fn Fraction.is_zero(self) -> Bool {
+  claim result == (@numerator.value() == 0)
+
+  @numerator.is_zero()
+}
 
 pub spec fn Fraction.is_at_most(self, other: Fraction) -> Bool {
   @numerator.value() * other.denominator.value() <= other.numerator.value() * @denominator.value()

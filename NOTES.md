@@ -2,7 +2,9 @@
 
 ## Open questions
 - **Is this how a period goes?** The spec doesn't say, so the program uses Buzacott's model of a paced line. A working station gets through one cart a period, and can hand its work straight to a neighbor that's working too. Only a station that worked can stop. If the stations differ in speed, or can park a finished cart on the bench, the real line's numbers will differ.
-- **What is a repair improvement?** Here it's one station's average repair taking 10% less time, or any other share that the planner gives. Its worth is the output that it adds with the recommended placement kept as it is.
+- **What is a repair improvement?** Here it's one station's average repair taking 10% less time, or any other share that the planner gives. Its worth is the output that it adds with the recommended placement kept as it is. Adding one percentage point to a restart chance instead named another station for 20 of 200 random lines.
+- **Should it read a sheet that's saved with Vietnamese settings?** It takes commas between cells and a decimal point. It refuses semicolons, `0,05`, `1E-05` and a row of empty cells. It could accept them, but would have to guess the separator, and whether `1.000` is one or a thousand.
+- **Is "a few carts" at most about a dozen?** The room has no limit, and every placement is solved exactly, which for four stations takes minutes beyond that. Much more room would need approximate figures, and rules 4 and 6 would no longer be exact.
 
 ## Rules that must always hold
 1. In the long run, exactly as many carts pass through each station as through every other.

@@ -67,11 +67,12 @@ The proofs refer to src/rules.stet, which restates "How a period goes" and share
 - The list of placements has each one that uses the whole room, once and with its own figures. The list of smaller rooms has the best placement of each number of spaces.
 - Each repair trial is the same line and placement with one station's average repair shortened by the cut, though not below one period, and never lengthened.
 - The advised repair adds output, no other station's trial adds more, and a tie goes upstream. If none is advised, no trial adds any.
-- The mean time blocked or starved is the mean over the stations, and a figure is rounded to the nearest, with a half going up.
+- The mean time blocked or starved is the mean over the stations.
+- Rounding gives the nearest value, with a half going up. Scaling a figure to its decimals or to a percentage, and printing its digits, are only tested.
 
-**Checked on every run.** The command stops without a report if one of these fails.
+**Checked on every run.** The command stops without a report, and exits with 101, if one of these fails.
 
-- The equation solver isn't proved. Instead, a proved check confirms that in its answer each state of the line is entered exactly as often as it's left.
+- The equation solver isn't proved. Instead, a proved check confirms that in its answer each state of the line is entered exactly as often as it's left. An answer with no time in any state would pass that, so it's refused separately.
 - The line has only one long run. This check is only tested. That such a line's steady state is its long-run average is the standard theorem on Markov chains, and isn't proved here.
 - Reducing a fraction divides both of its parts exactly, so it keeps its value.
 
@@ -79,4 +80,5 @@ The proofs refer to src/rules.stet, which restates "How a period goes" and share
 
 - That the solver finishes, and that no valid line fails those checks. The tests solve every mix of certain, impossible and uncertain chances in a few small placements. They also compare the shares with a separate plain model's, for chances with denominators up to 510 and areas of up to 12 spaces.
 - Reading the file and the command line, passing what was read to the proved code, and the exit codes.
+- The warning of a long wait, which is an estimate from timed runs.
 - Sorting the placements best first, reaching lowest terms, and writing each figure in its place in the report, with the right number of decimals and each repair's gain. Whole reports are compared with ones that were worked out by hand or by a separate program.

@@ -91,5 +91,11 @@ fn quicker(restart: Chance, cut: Chance) -> Chance {
 
   one = Fraction(1, 1)
   kept = one.minus(cut) else panic("a chance is at most one")
-  if restart.compare(kept) >= 0 { one } else { restart.divided_by(kept).reduced() }
+  if restart.compare(kept) >= 0 { return one }
+
+  // Dividing by at most one can't lower the chance, and reducing keeps its value.
+  improved = restart.divided_by(kept)
+  prove restart.is_at_most(improved)
+  proof fraction.order_is_transitive(restart, improved, improved.reduced())
+  improved.reduced()
 }

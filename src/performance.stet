@@ -149,9 +149,9 @@ fn explore(stations: [Station], spaces: [Size]) -> (List<State>, List<Move>) {
   var from = found.number(State(spaces.size))
   while from < found.states.size {
     invariant every state in found.states { line.fits(state.waiting, spaces) }
-    invariant every move in moves { move.from < from }
 
     // The states before `from` have all their moves, and the rest have none yet.
+    invariant every move in moves { move.from < from }
     invariant every earlier in 0..from {
       has_its_moves(earlier, moves, found.states, stations, spaces)
     }

@@ -108,6 +108,7 @@ pub fn survey(stations: [Station], room: Size) -> Survey {
         and outranks(recommended, performance.solve(stations, spaces))
     }
   } by {
+    // It outranks the best of each total, which outranks the rest of that total.
     if performance.solve(stations, spaces) returns other {
       rank_is_transitive(recommended, best_by_total[spaces.sum()], other)
     }

@@ -96,6 +96,5 @@ fn quicker(restart: Chance, cut: Chance) -> Chance {
   // Dividing by at most one can't lower the chance, and reducing keeps its value.
   improved = restart.divided_by(kept)
   prove restart.is_at_most(improved)
-  proof fraction.order_is_transitive(restart, improved, improved.reduced())
   improved.reduced()
 }

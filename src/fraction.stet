@@ -1,6 +1,8 @@
 // Exact fractions of any size that are zero or more.
 import big { Nat }
 
+const decimal_marks = ascii_set(".,")
+
 // A Fraction isn't kept in lowest terms, since reducing thousands of digits is slow. So use
 // `compare` to ask whether two are equal.
 pub data Fraction { numerator: Nat, denominator: Nat } where not denominator.is_zero()
@@ -11,7 +13,7 @@ pub fn Fraction.new(numerator: u64, denominator: u64) -> Fraction {
   Fraction { numerator: Nat.from_u64(numerator), denominator: Nat.from_u64(denominator) }
 }
 
-// Reads a decimal, a percentage or a ratio, such as 0.05, 5% or 1/20.
+// Reads a decimal, a percentage or a ratio, such as 0.05, 0,05, 5% or 1/20.
 pub fn parse(text: Str) -> Fraction? {
   if text.cut('/') is (above, some(below)) {
     denominator = try Nat.parse_decimal(below)
@@ -27,10 +29,16 @@ pub fn parse(text: Str) -> Fraction? {
 }
 
 fn parse_decimal(text: Str) -> Fraction? {
-  (whole, after_point) = text.cut('.')
+  (whole, after_point) = cut_at_any(text, decimal_marks)
   places = after_point else ""
   numerator = try Nat.parse_decimal("{whole}{places}")
   Fraction { numerator, denominator: Nat.from_u64(10).pow(places.size) }
+}
+
+// Returns what's before and after the first of these marks, or the whole text if it has none.
+fn cut_at_any(text: Str, marks: AsciiSet) -> (Str, Str?) {
+  at = text.find_in(marks) else return (text, none)
+  (text[..at], text[at + 1..])
 }
 
 pub fn Fraction.is_zero(self) -> Bool {

@@ -8,10 +8,22 @@ test "a number can be a decimal, a percentage or a ratio" {
 }
 
 test "a decimal or a percentage is read exactly" (whole: u8, thousandths: Thousandths) {
-  written = "{whole}.{thousandths.zero_pad(3)}"
+  written = "{whole}{each(".", ",")}{thousandths.zero_pad(3)}"
   scaled = u64(whole) * 1000 + thousandths
   expect parse(written) == Fraction(scaled, 1000).reduced()
   expect parse("{written}%") == Fraction(scaled, 100_000).reduced()
+}
+
+test "a comma can stand wherever a decimal point can" {
+  expect parse(each("0,05", ",050", "5,%", "5,0%")) == Fraction(1, 20)
+  expect parse("2,5%") == Fraction(1, 40)
+}
+
+test "neither mark separates thousands" {
+  (mark, other) = (each(".", ","), each(".", ","))
+  expect parse("1{mark}000") == Fraction(1, 1)
+  expect parse(each("1{mark}000{other}5", "0{mark}{other}5%", "{mark}5{other}", mark)) is none
+  expect parse(each("1/1{mark}000", "1{mark}000/2000", "0{mark}5/2", "1/2{mark}")) is none
 }
 
 test "a number can have 5,000 digits, and no more" {

@@ -80,6 +80,10 @@ test "a mistake is reported with its line" {
   expect parse("{first_two}SANDING,0,1") fails Problem.bad_row(4, :repeated_name)
 }
 
+test "a decimal comma is read if its cell is quoted" {
+  expect described(parse("{first_two}c,\"2,5%\",\"1,000\"")[2..]) == "c 1/40 1"
+}
+
 test "a decimal comma isn't taken for two chances" {
   expect parse("{first_two}c,0,1,0,5") fails csv.ParseError { line: 4, kind: :wrong_cell_count }
 }

@@ -38,6 +38,8 @@ It goes on to compare each station's repair improvement, every placement of the 
 
 A chance or a repair cut may have a decimal comma, as in `0,05` or `2,5%`. In a file with commas between its cells, such a cell has to be quoted. **Neither mark ever separates thousands,** so `1.000` and `1,000` are both one. A number with two marks is refused, and so is a fraction with any, such as `1/1.000`. The report always has decimal points.
 
+A whole or decimal number may also have an exponent of one to three digits, before any `%`, as in `1E-05`, `2,5e-1` or `5E+00%`. Its value is exact. A longer exponent is refused, and so is one in a fraction.
+
 It exits with 1 if the stations can't be read, 2 for a wrong command line, and 3 if the report can't be written. A closed pipe, as with `| head`, ends it quietly with 141.
 
 The room has no limit, but the time grows steeply with it, and with the digits in the chances. On four cores, the example takes half a second for 6 carts, 15 seconds for 10, and about a minute and 130 MB for 12. Its first three stations take 6 seconds for 20. With 15 digits in each chance, as a spreadsheet may export them, a run takes about 25 times as long. If it may take more than about ten seconds, the command first says so on standard error.

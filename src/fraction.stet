@@ -2,6 +2,8 @@
 import big { Nat }
 
 const decimal_marks = ascii_set(".,")
+const exponent_marks = ascii_set("Ee")
+const max_exponent_digits = 3
 
 // A Fraction isn't kept in lowest terms, since reducing thousands of digits is slow. So use
 // `compare` to ask whether two are equal.
@@ -13,7 +15,7 @@ pub fn Fraction.new(numerator: u64, denominator: u64) -> Fraction {
   Fraction { numerator: Nat.from_u64(numerator), denominator: Nat.from_u64(denominator) }
 }
 
-// Reads a decimal, a percentage or a ratio, such as 0.05, 0,05, 5% or 1/20.
+// Reads a decimal, a percentage or a ratio, such as 0.05, 0,05, 5E-2, 5% or 1/20.
 pub fn parse(text: Str) -> Fraction? {
   if text.cut('/') is (above, some(below)) {
     denominator = try Nat.parse_decimal(below)
@@ -22,10 +24,27 @@ pub fn parse(text: Str) -> Fraction? {
   }
 
   if text.strip_suffix("%") is some(percent) {
-    return (try parse_decimal(percent)).times(Fraction(1, 100)).reduced()
+    return (try parse_scientific(percent)).times(Fraction(1, 100)).reduced()
   }
 
-  (try parse_decimal(text)).reduced()
+  (try parse_scientific(text)).reduced()
+}
+
+// Reads a decimal that may have an exponent.
+fn parse_scientific(text: Str) -> Fraction? {
+  (decimal, some(exponent)) = cut_at_any(text, exponent_marks) else return parse_decimal(text)
+  (try parse_decimal(decimal)).times(power_of_ten(try parse_exponent(exponent)))
+}
+
+fn parse_exponent(text: Str) -> Int? {
+  digits = text.strip_prefix("+") else text.strip_prefix("-") else text
+  if digits.size > max_exponent_digits { return none }
+  text.to_int()
+}
+
+fn power_of_ten(exponent: Int) -> Fraction {
+  ten = Nat.from_u64(10)
+  Fraction { numerator: ten.pow(max(exponent, 0)), denominator: ten.pow(max(-exponent, 0)) }
 }
 
 fn parse_decimal(text: Str) -> Fraction? {

@@ -26,17 +26,41 @@ test "neither mark separates thousands" {
   expect parse(each("1/1{mark}000", "1{mark}000/2000", "0{mark}5/2", "1/2{mark}")) is none
 }
 
+test "a whole or decimal number can have an exponent" {
+  expect parse(each("1e-3", "1E-03", "0,1e-002", ".01E-1", "1.e-3", "1E-1%")) == Fraction(1, 1000)
+  expect parse(each("5E+00%", "5e-0%", "0,5e1%", "0,005E+1", "500e-4")) == Fraction(1, 20)
+  expect parse(each("0E-999", "0e999")) == Fraction(0, 1)
+}
+
+test "every exponent moves the decimal mark by exactly that many places" {
+  for places in 0..=999 {
+    zeros = "0".repeat(places)
+    expect parse("1,7E-{places}")?.exact() == "17/10{zeros}"
+    expect parse("170e+{places.zero_pad(3)}%")?.exact()
+      == if places == 0 { "17/10" } else { "17{zeros[1..]}" }
+  }
+}
+
+test "an exponent has one to three digits" {
+  expect parse("1e{each("", "+", "-")}{each("", "1000", "0001", "1.0", "1,", " 1", "1_0")}") is none
+}
+
+test "an exponent follows a decimal, and has at most one sign" {
+  misplaced = each("e1", ".e1", "1e1e1", "1 e1", "5%e1", "1e1/20", "1/2E-1", "1e--1", "1e+-1")
+  expect parse(misplaced) is none
+}
+
 test "a number can have 5,000 digits, and no more" {
   nines = "9".repeat(5000)
   expect parse("1/{nines}")?.exact() == "1/{nines}"
   expect parse(".{nines}")?.exact() == "{nines}/1{"0".repeat(5000)}"
+  expect parse(".{nines}E-999")?.exact() == "{nines}/1{"0".repeat(5999)}"
   expect parse(each("1/9{nines}", "9{nines}/1", ".9{nines}", ".9{nines}%")) is none
 }
 
 test "anything else is refused" {
   expect parse(each(".+5", ".-5", "0._5", "1_0/20", "1/-2", "0. 5", "5%%")) is none
-  expect parse(each("", ".", "%", "-0.1", "1/0", "1/", "/2", "1/2/3", "1/2%", "0.1.2", "1e-3"))
-    is none
+  expect parse(each("", ".", "%", "-0.1", "1/0", "1/", "/2", "1/2/3", "1/2%", "0.1.2")) is none
 }
 
 test "an exact fraction reads back as the same number" (numerator: u16, denominator: Denominator) {

@@ -40,7 +40,7 @@ test "a report that can be checked by hand" with scenarios {
   with_tool(() => {
     expect run_command("line.csv --room 1 --repair-cut 1/2") == CommandResult { stdout: expected }
     expect run_command("- --room 1 --repair-cut 50%", input: lone_sander).stdout == expected
-    expect run_command("line.csv --room 1 --repair-cut 0,5").stdout == expected
+    expect run_command("line.csv --room 1 --repair-cut {each("0,5", "5E-1")}").stdout == expected
   })
 }
 

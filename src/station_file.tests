@@ -72,10 +72,10 @@ test "a line has three or four stations" {
 }
 
 test "a mistake is reported with its line" {
-  not_a_chance = each("", "5", "101%", "-0.1", "1/0", "often")
+  not_a_chance = each("", "5", "101%", "-0.1", "1/0", "often", "1E1", "1.01E2%")
   expect parse("{first_two}c,{not_a_chance},1") fails Problem.bad_row(4, :bad_stop)
   expect parse("{first_two}c,0,{not_a_chance}") fails Problem.bad_row(4, :bad_restart)
-  expect parse("{first_two}c,0.1,0") fails Problem.bad_row(4, :never_restarts)
+  expect parse("{first_two}c,0.1,{each("0", "0E-999")}") fails Problem.bad_row(4, :never_restarts)
   expect parse("{first_two} ,0,1") fails Problem.bad_row(4, :no_name)
   expect parse("{first_two}SANDING,0,1") fails Problem.bad_row(4, :repeated_name)
 }

@@ -1,4 +1,4 @@
-// Reads the planner's stations from CSV.
+// Reads the planner's stations from CSV, with commas or semicolons between its cells.
 import csv
 import unicode
 import ./fraction
@@ -35,9 +35,9 @@ pub fn parse(text: Str) -> List<Station> {
   claim if succeeds { 3 <= result.size <= 4 }
 
   // csv.named_reader would refuse a repeated heading, even among the columns that are ignored.
-  var reader = csv.reader(text, ',')
+  var reader = csv.reader(text, separator_of(text))
   if not reader.next() { fail Problem.wrong_count(0) }
-  headings = reader.row.map(heading => heading.trim().lower_ascii())
+  headings = reader.row.map(column_name)
   name_at = find_column(headings, "station")
   stop_at = find_column(headings, "stop")
   restart_at = find_column(headings, "restart")
@@ -61,6 +61,21 @@ pub fn parse(text: Str) -> List<Station> {
   if stations.size is not 3..=4 { fail Problem.wrong_count(stations.size) }
   stations
 }
+
+// A file that has no station column either way is read with commas, to say what's wrong with it.
+fn separator_of(text: Str) -> csv.Separator {
+  if not has_station_column(text, ',') and has_station_column(text, ';') { ';' } else { ',' }
+}
+
+fn has_station_column(text: Str, separator: csv.Separator) -> Bool {
+  var reader = csv.reader(text, separator)
+
+  // With the wrong separator, a quoted heading can make the row unreadable.
+  has_row = reader.next() catch csv.ParseError(_) { false }
+  has_row and reader.row.any(heading => column_name(heading) == "station")
+}
+
+fn column_name(heading: Str) -> Text { heading.trim().lower_ascii() }
 
 fn find_column(headings: [Text], name: Str) -> Size {
   at = headings.find(name) else fail Problem.missing_column(name)

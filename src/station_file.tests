@@ -24,7 +24,9 @@ test "other columns are ignored, even if two have the same heading" {
 }
 
 // The headings come from a short list, so that they often repeat.
-const other_headings: List<Text> = ["", " ", "note", " Note", "ghi chú", "stops", "stop, restart"]
+const other_headings: List<Text> = [
+  "", " ", "note", " Note", "ghi chú", "stops", "stop, restart", "stop; restart", "a \"note\"",
+]
 
 type OtherHeading = Size where it < other_headings.size
 data OtherColumn { heading: OtherHeading, cells: [Text; 3] }
@@ -34,19 +36,25 @@ fn needed_columns() -> List<List<Text>> {
 }
 
 // Returns a file that has all of these columns, in an order that the seed chooses.
-fn sheet(take columns: List<List<Text>>, others: [OtherColumn], seed: u64) -> Text {
+fn sheet(
+  take columns: List<List<Text>>,
+  others: [OtherColumn],
+  separator: csv.Separator,
+  seed: u64,
+) -> Text {
   for other in others {
     columns.push([other_headings[other.heading]] + other.cells[..])
   }
 
-  var rng = random.new(seed), writer = csv.Writer.for_programs(',')
+  var rng = random.new(seed), writer = csv.Writer.for_programs(separator)
   rng.shuffle(edit columns)
   for row in 0..4 { writer.write_row(columns.map(column => column[row])) }
   writer.take_text()
 }
 
 test "the stations depend only on their three columns" (others: List<OtherColumn>, seed: u64) {
-  expect described(parse(sheet(needed_columns(), others, seed))) == "A 1/50 1/4; B 1/20 1/5; C 0 1"
+  text = sheet(needed_columns(), others, each(',', ';'), seed)
+  expect described(parse(text)) == "A 1/50 1/4; B 1/20 1/5; C 0 1"
 }
 
 fn complaint(text: Str) -> Text? {
@@ -57,11 +65,46 @@ fn complaint(text: Str) -> Text? {
 test "a needed column can't be missing or repeated" (others: List<OtherColumn>, seed: u64) {
   var columns = needed_columns()
   column = columns.remove(each(0..3))
-  expect complaint(sheet(columns, others, seed)) == "the first row has no column named {column[0]}"
+  separator: csv.Separator = each(',', ';')
+
+  // A file with no station column is read with commas, and then its quotes may be refused first.
+  text = sheet(columns, others, separator, seed)
+  if column[0] == "station" and separator == ';' and text.contains("\"") {
+    expect complaint(text) is not none
+  } else {
+    expect complaint(text) == "the first row has no column named {column[0]}"
+  }
 
   second = [" {column[0].upper_ascii()}"] + column[1..]
-  expect complaint(sheet(columns + [column, second], others, seed))
+  expect complaint(sheet(columns + [column, second], others, separator, seed))
     == "the first row has more than one column named {column[0]}"
+}
+
+test "with semicolons, quoting works as usual and a comma is ordinary text" {
+  text = "\u{feff}\"Stop\";station;restart;a, b\r\n0,5;A, a;1;\r\n0;\"B; \"\"b\"\"\";\"0,5\";\r\n0;C;1;,\r\n"
+  expect described(parse(text)) == "A, a 1/2 1; B; \"b\" 0 1/2; C 0 1"
+}
+
+test "commas come first, if either separator gives a station column" {
+  expect described(parse("a;station;b,station,stop,restart\n,A;a,0,1\n;,B,0,1\n,C,0,1"))
+    == "A;a 0 1; B 0 1; C 0 1"
+  expect complaint("station;stop;restart;a,station\nA;0;1;\nB;0;1;\nC;0;1;")
+    == "the first row has no column named stop"
+}
+
+test "the first row settles the separator for the whole file" {
+  expect parse("{first_two}c;0;1") fails csv.ParseError { line: 4, kind: :wrong_cell_count }
+  expect parse("station;stop;restart\nstation,0,1") fails csv.ParseError {
+    line: 2,
+    kind: :wrong_cell_count,
+  }
+}
+
+test "with no station column either way, a file is refused as one with commas" {
+  expect complaint(each("name;stop;restart\nstation;0;1", "station\tstop\trestart", ";;\nstation"))
+    == "the first row has no column named station"
+  expect parse("\"name\";stop;restart") fails csv.ParseError { line: 1, kind: :text_after_quote }
+  expect parse("station,stop,\"restart") fails csv.ParseError { line: 1, kind: :unclosed_quote }
 }
 
 test "a line has three or four stations" {

@@ -45,6 +45,7 @@ pub fn parse(text: Str) -> List<Station> {
   var stations = List<Station>(), names = Set<Text>()
   while reader.next() {
     cells = reader.row
+    if cells.all(cell => unicode.trim(cell).is_empty()) { continue }
     if cells.size != headings.size {
       fail csv.ParseError { line: reader.line, kind: :wrong_cell_count }
     }

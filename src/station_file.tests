@@ -107,6 +107,27 @@ test "with no station column either way, a file is refused as one with commas" {
   expect parse("station,stop,\"restart") fails csv.ParseError { line: 1, kind: :unclosed_quote }
 }
 
+test "an empty row is skipped, however many cells it has, and still counts as a line" {
+  mark = each(",", ";")
+  empty = each(" ", "\"\"", "|", "||", "|||||", " |\t|\u{a0}", "\" \"|\u{3000}")
+  rows = "station|stop|restart\n{empty}\nA|0|1\nB|0|1\n{empty}\n".replace("|", mark)
+  expect described(parse(rows + "C|0|1\n{empty}".replace("|", mark))) == "A 0 1; B 0 1; C 0 1"
+  expect parse(rows) fails Problem.wrong_count(2)
+  expect parse(rows + "C|2|1".replace("|", mark)) fails Problem.bad_row(6, :bad_stop)
+}
+
+test "a row with anything in any cell isn't skipped" {
+  rows = "station;stop;restart;note\nA;0;1;\nB;0;1;\nC;0;1;\n"
+  expect parse(rows + each(";;;checked", ";0;;", ";;;,", ";;;\u{200b}")) fails Problem.bad_row(
+    5,
+    :no_name,
+  )
+  expect parse(rows + each(",,,", ";;;;checked")) fails csv.ParseError {
+    line: 5,
+    kind: :wrong_cell_count,
+  }
+}
+
 test "a line has three or four stations" {
   expect parse("") fails Problem.wrong_count(0)
   expect parse(first_two) fails Problem.wrong_count(2)

@@ -37,7 +37,7 @@ pub fn parse(text: Str) -> List<Station> {
   // csv.named_reader would refuse a repeated heading, even among the columns that are ignored.
   var reader = csv.reader(text, separator_of(text))
   if not reader.next() { fail Problem.wrong_count(0) }
-  headings = reader.row.map(column_name)
+  headings = reader.row
   name_at = find_column(headings, "station")
   stop_at = find_column(headings, "stop")
   restart_at = find_column(headings, "restart")
@@ -76,11 +76,16 @@ fn has_station_column(text: Str, separator: csv.Separator) -> Bool {
   has_row and reader.row.any(heading => column_name(heading) == "station")
 }
 
-fn column_name(heading: Str) -> Text { heading.trim().lower_ascii() }
+fn column_name(heading: Str) -> Text { unicode.trim(heading).lower_ascii() }
 
 fn find_column(headings: [Text], name: Str) -> Size {
-  at = headings.find(name) else fail Problem.missing_column(name)
-  if headings[at + 1..].has(name) { fail Problem.repeated_column(name) }
+  // A heading with only ASCII spaces around it comes first. Files that also have the same name with
+  // a no-break space have always been accepted, and have to keep their reports (NOTES.md, rule 9).
+  plain_names = headings.map(heading => heading.trim().lower_ascii())
+  names = if plain_names.has(name) { plain_names } else { headings.map(column_name) }
+
+  at = names.find(name) else fail Problem.missing_column(name)
+  if names[at + 1..].has(name) { fail Problem.repeated_column(name) }
   at
 }
 

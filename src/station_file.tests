@@ -107,6 +107,21 @@ test "with no station column either way, a file is refused as one with commas" {
   expect parse("station,stop,\"restart") fails csv.ParseError { line: 1, kind: :unclosed_quote }
 }
 
+test "white space around a heading is ignored, as it is around a name" {
+  (mark, space) = (each(",", ";"), each(" ", "\t", "\u{b}", "\u{a0}", "\u{202f} ", " \u{3000}"))
+  text = "_Station_|stop_|_restart\n_A_|0|1\nB|0|1\nC|0|1".replace("|", mark).replace("_", space)
+  expect described(parse(text)) == "A 0 1; B 0 1; C 0 1"
+}
+
+test "a plain heading wins over one with a no-break space, but two of a kind are a repeat" {
+  mark = each(",", ";")
+  rows = "\nA|1/2|0|1\nB|1/2|0|1\nC|1/2|0|1"
+  expect described(parse("station|stop\u{a0}| stop|restart{rows}".replace("|", mark)))
+    == "A 0 1; B 0 1; C 0 1"
+  expect complaint("station|stop\u{a0}|\u{a0}Stop|restart{rows}".replace("|", mark))
+    == "the first row has more than one column named stop"
+}
+
 test "an empty row is skipped, however many cells it has, and still counts as a line" {
   mark = each(",", ";")
   empty = each(" ", "\"\"", "|", "||", "|||||", " |\t|\u{a0}", "\" \"|\u{3000}")

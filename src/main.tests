@@ -214,3 +214,187 @@ test "a wrong command line exits with 2" with scenarios {
     expect outcome.exit_code == 2 and outcome.stdout == ""
   })
 }
+
+test "a sheet that's saved with Vietnamese settings" with scenarios {
+  sheet = "\u{feff}station;stop;restart;ghi chú, nếu có\r\n"
+    + "Cắt;0,02;0,25;\r\n"
+    + "Chà nhám;5%;0.2;máy cũ\r\n"
+    + ";;;\r\n"
+    + "Lắp, dán;1/100;50,0%;\r\n"
+    + "Sơn;2,5%;0,3;\r\n"
+    + ";;;\r\n"
+  expected = """
+    Best placement: Cắt [0] Chà nhám [2] Lắp, dán [0] Sơn
+    Output: 0.723393 carts a period
+    Best repair improvement: Chà nhám, +0.013101 carts a period
+
+    Each station's time, with the best placement
+    Station   Working  Broken  Blocked  Starved
+    Cắt        72.34%   5.79%   21.87%    0.00%
+    Chà nhám   72.34%  18.08%    3.97%    5.61%
+    Lắp, dán   72.34%   1.45%    5.76%   20.45%
+    Sơn        72.34%   6.03%    0.00%   21.63%
+
+    If one station's repairs took 10.00% less time, with the best placement
+    Station   Restart  Improved    Output       Gain
+    Cắt        25.00%    27.78%  0.727464  +0.004071
+    Chà nhám   20.00%    22.22%  0.736494  +0.013101
+    Lắp, dán   50.00%    55.56%  0.724205  +0.000812
+    Sơn        30.00%    33.33%  0.727241  +0.003848
+
+    Every placement of 2 spaces, best first
+    Spaces    Output  Mean blocked  Mean starved
+    0+2+0   0.723393         7.90%        11.92%
+    1+1+0   0.723051         8.24%        11.62%
+    0+1+1   0.722538         7.58%        12.34%
+    1+0+1   0.720944         7.99%        12.10%
+    0+0+2   0.719555         7.47%        12.78%
+    2+0+0   0.717338         8.83%        11.67%
+
+    The best placement of each number of spaces, from none to 2
+    Spaces    Output  Mean blocked  Mean starved
+    0+0+0   0.701517         9.17%        13.08%
+    0+1+0   0.714332         8.42%        12.40%
+    0+2+0   0.723393         7.90%        11.92%
+
+    """
+  with_tool(() => {
+    write_file("line.csv", sheet)
+    expect run_command("line.csv --room 2") == CommandResult { stdout: expected }
+  })
+}
+
+test "a sheet with commas, quoted decimal commas and empty rows" with scenarios {
+  sheet = "note; if any,station,stop,restart\n"
+    + ",Cut; trim,\"0,02\",\"0,25\"\n"
+    + " , ,\n"
+    + ",Sand,\"5,0%\",0.2\n"
+    + ",Finish,\"0,01\",\"1,000\"\n"
+    + ",,,\n"
+  expected = """
+    Best placement: Cut; trim [1] Sand [0] Finish
+    Output: 0.757402 carts a period
+    Best repair improvement: Sand, +0.018231 carts a period
+
+    Each station's time, with the best placement
+    Station    Working  Broken  Blocked  Starved
+    Cut; trim   75.74%   6.06%   18.20%    0.00%
+    Sand        75.74%  18.94%    0.71%    4.62%
+    Finish      75.74%   0.76%    0.00%   23.50%
+
+    If one station's repairs took 12.50% less time, with the best placement
+    Station    Restart  Improved    Output       Gain
+    Cut; trim   25.00%    28.57%  0.762962  +0.005559
+    Sand        20.00%    22.86%  0.775633  +0.018231
+    Finish     100.00%   100.00%  0.757402  +0.000000
+
+    Every placement of 1 space, best first
+    Spaces    Output  Mean blocked  Mean starved
+    1+0     0.757402         6.30%         9.37%
+    0+1     0.752709         6.26%         9.94%
+
+    The best placement of each number of spaces, from none to 1
+    Spaces    Output  Mean blocked  Mean starved
+    0+0     0.748049         6.64%        10.08%
+    1+0     0.757402         6.30%         9.37%
+
+    """
+  with_tool(() => {
+    expect run_command("- --room 1 --repair-cut 12,5%", input: sheet)
+      == CommandResult { stdout: expected }
+  })
+}
+
+test "a sheet with exponents, and quoted headings that have no-break spaces" with scenarios {
+  sheet = "\"Restart\";\"Station\u{a0}\";\"\u{a0}Stop\"\n"
+    + "2,5e-1;Cut;1E-05\n"
+    + "2E1%;\"Sand; fine\";5E+00%\n"
+    + "1,00E+00;Finish;0E-999\n"
+  expected = """
+    Best placement: Cut [0] Sand; fine [0] Finish
+    Output: 0.799975 carts a period
+    Best repair improvement: Sand; fine, +0.033331 carts a period
+
+    Each station's time, with the best placement
+    Station     Working  Broken  Blocked  Starved
+    Cut          80.00%   0.00%   20.00%    0.00%
+    Sand; fine   80.00%  20.00%    0.00%    0.00%
+    Finish       80.00%   0.00%    0.00%   20.00%
+
+    If one station's repairs took 20.00% less time, with the best placement
+    Station     Restart  Improved    Output       Gain
+    Cut          25.00%    31.25%  0.799980  +0.000005
+    Sand; fine   20.00%    25.00%  0.833306  +0.033331
+    Finish      100.00%   100.00%  0.799975  +0.000000
+
+    Every placement of 0 spaces, best first
+    Spaces    Output  Mean blocked  Mean starved
+    0+0     0.799975         6.67%         6.67%
+
+    The best placement of each number of spaces, from none to 0
+    Spaces    Output  Mean blocked  Mean starved
+    0+0     0.799975         6.67%         6.67%
+
+    Exact fractions
+    Output = 800000/1000031
+    Cut working = 800000/1000031
+    Cut broken = 32/1000031
+    Cut blocked = 199999/1000031
+    Cut starved = 0
+    Output with Cut improved = 4500000/5625139
+    Sand; fine working = 800000/1000031
+    Sand; fine broken = 200000/1000031
+    Sand; fine blocked = 0
+    Sand; fine starved = 31/1000031
+    Output with Sand; fine improved = 437500/525017
+    Finish working = 800000/1000031
+    Finish broken = 0
+    Finish blocked = 0
+    Finish starved = 200031/1000031
+    Output with Finish improved = 800000/1000031
+    0+0 output = 800000/1000031
+    0+0 mean blocked = 199999/3000093
+    0+0 mean starved = 200062/3000093
+
+    """
+  with_tool(() => {
+    write_file("line.csv", sheet)
+    expect run_command("line.csv --room 0 --exact --repair-cut 2E-1")
+      == CommandResult { stdout: expected }
+  })
+}
+
+test "a sheet with semicolons is refused for its own mistake" with scenarios {
+  bad_stop = "stop must be a chance from 0 to 1, such as 0.05, 5% or 1/20"
+  (sheet, message) = each(
+    (
+      "station;stop;repair\nCut;0,02;0,25\nSand;0,05;0,2\nFinish;0,01;0,5\n",
+      "the first row has no column named restart",
+    ),
+    (
+      "station;stop;restart\nCut;0,02;0,25\n;;\nSand;1/1.000;0,2\nFinish;0,01;0,5\n",
+      "line 4: {bad_stop}",
+    ),
+    (
+      "station;stop;restart\nCut;0,02;0,25\nSand;1E-1000;0,2\nFinish;0,01;0,5\n",
+      "line 3: {bad_stop}",
+    ),
+    (
+      "station;stop;restart;note\nCut;0,02;0,25;\nSand;0,05;0,2;\nFinish;0,01;0,5;\n;;;checked in May\n",
+      "line 5: the station has no name",
+    ),
+  )
+  with_tool(() => {
+    write_file("line.csv", sheet)
+    expect run_command("line.csv --room 1") == refusal(message)
+  })
+}
+
+test "a repair cut with two marks or a long exponent exits with 2" with scenarios {
+  cut = each("0.012,5", "1E-1000", "1/1,000", "1E1")
+  with_tool(() => {
+    write_file("line.csv", "station;stop;restart\nCut;0,02;0,25\nSand;0,05;0,2\nFinish;0,01;0,5\n")
+    outcome = run_command("line.csv --room 1 --repair-cut {cut}")
+    expect outcome.exit_code == 2 and outcome.stdout == "" and outcome.stderr.contains("repair-cut")
+  })
+}

@@ -1,3 +1,4 @@
+import csv
 import server/scenarios { CommandResult, run_command, write_file }
 
 const lone_sander = "station,stop,restart\nCắt,0,1\nChà nhám,10%,1/4\nSơn,0,1\n"
@@ -396,5 +397,47 @@ test "a repair cut with two marks or a long exponent exits with 2" with scenario
     write_file("line.csv", "station;stop;restart\nCut;0,02;0,25\nSand;0,05;0,2\nFinish;0,01;0,5\n")
     outcome = run_command("line.csv --room 1 --repair-cut {cut}")
     expect outcome.exit_code == 2 and outcome.stdout == "" and outcome.stderr.contains("repair-cut")
+  })
+}
+
+type Notation = decimal | percent | ratio | exponent | exponent_percent
+type Thousandths = Int where 1 <= it <= 1000
+data SavedChance { thousandths: Thousandths, notation: Notation, has_comma: Bool }
+
+fn SavedChance.cell(self) -> Text {
+  count = @thousandths
+  written = match @notation {
+    :decimal => "{count / 1000}.{(count % 1000).zero_pad(3)}"
+    :percent => "{count / 10}.{count % 10}%"
+    :ratio => "{count}/1000"
+    :exponent => "{count / 100}.{(count % 100).zero_pad(2)}E-01"
+    :exponent_percent => "0.{count.zero_pad(4)}e+3%"
+  }
+
+  if @has_comma { written.replace(".", ",") } else { written }
+}
+
+data SavedRow { stop: SavedChance, restart: SavedChance, empty_cells_after: u8 }
+
+test "the report is the same however the sheet was saved" (
+  rows: [SavedRow; 3],
+  cut: SavedChance,
+  has_semicolons: Bool,
+) with scenarios {
+  var plain = "station,stop,restart\n"
+  var writer = csv.Writer.for_programs(if has_semicolons { ';' } else { ',' })
+  writer.write_row(["Station\u{a0}", "\u{a0}stop", "restart"])
+  for at, row in rows {
+    name = "Bàn {at}; cắt, dán"
+    plain.add("\"{name}\",{row.stop.thousandths}/1000,{row.restart.thousandths}/1000\n")
+    writer.write_row([name, row.stop.cell(), row.restart.cell()])
+    if row.empty_cells_after > 0 { writer.write_row(List.filled(row.empty_cells_after, "")) }
+  }
+
+  saved = "\u{feff}{writer.take_text()}"
+  with_tool(() => {
+    expected = run_command("- --room 1 --exact --repair-cut {cut.thousandths}/1000", input: plain)
+    expect expected.exit_code == 0
+    expect run_command("- --room 1 --exact --repair-cut {cut.cell()}", input: saved) == expected
   })
 }

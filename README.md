@@ -59,7 +59,9 @@ The first station is never starved, and the last is never blocked. At the end of
 
 ## What's proved, checked and tested
 
-The proofs refer to src/rules.stet, which restates "How a period goes" and shares no code with the program. That it says the same as those words is for a reader to judge.
+The proofs refer to src/rules.stet, which restates "How a period goes" and to src/notation.stet, which restates how a number is written. Neither shares code with the program. That they say the same as those words is for a reader to judge.
+
+**Proved,** for every text that's given as a chance or a repair cut: once the white space around it is dropped, it's read as exactly the number that's written, if that's a number from 0 to 1 with no more than 5,000 digits, and otherwise it's refused. Finding that text in the file is only tested.
 
 **Proved,** for every line and every placement or room that's solved:
 
@@ -85,6 +87,6 @@ The proofs refer to src/rules.stet, which restates "How a period goes" and share
 **Only tested:**
 
 - That the solver finishes, and that no valid line fails those checks. The tests solve every mix of certain, impossible and uncertain chances in a few small placements. They also compare the shares with a separate plain model's, for chances with denominators up to 510 and areas of up to 12 spaces.
-- Reading the file and the command line, passing what was read to the proved code, and the exit codes.
+- Reading the file's separator, headings, rows and cells, reading the command line, passing what was read to the proved code, and the exit codes. Generated sheets are saved with either separator, empty rows and every notation, and have to give the same report.
 - The warning of a long wait, which is an estimate from timed runs.
 - Sorting the placements best first, reaching lowest terms, and writing each figure in its place in the report, with the right number of decimals and each repair's gain. Whole reports are compared with ones that were worked out by hand or by a separate program.

@@ -1,5 +1,6 @@
 // Exact fractions of any size that are zero or more.
 import big { Nat }
+import ./notation { Ratio }
 
 const decimal_marks = ascii_set(".,")
 const exponent_marks = ascii_set("Ee")
@@ -15,8 +16,21 @@ pub fn Fraction.new(numerator: u64, denominator: u64) -> Fraction {
   Fraction { numerator: Nat.from_u64(numerator), denominator: Nat.from_u64(denominator) }
 }
 
+spec fn ratio_of(read: Fraction?) -> Ratio? {
+  Fraction { numerator, denominator } = try read
+  Ratio { above: numerator.value(), below: denominator.value() }
+}
+
+// A number is read as exactly its value, and anything else is refused.
+pub spec fn is_read_as(written: Ratio?, read: Fraction?) -> Bool {
+  Ratio { above, below } = written else return read is none
+  read is some(value) and value.numerator.value() * below == above * value.denominator.value()
+}
+
 // Reads a decimal, a percentage or a ratio, such as 0.05, 0,05, 5E-2, 5% or 1/20.
 pub fn parse(text: Str) -> Fraction? {
+  claim is_read_as(notation.number(text.bytes), result)
+
   if text.cut('/') is (above, some(below)) {
     denominator = try Nat.parse_decimal(below)
     if denominator.is_zero() { return none }
@@ -32,11 +46,15 @@ pub fn parse(text: Str) -> Fraction? {
 
 // Reads a decimal that may have an exponent.
 fn parse_scientific(text: Str) -> Fraction? {
+  claim ratio_of(result) == notation.scientific(text.bytes)
+
   (decimal, some(exponent)) = cut_at_any(text, exponent_marks) else return parse_decimal(text)
   (try parse_decimal(decimal)).times(power_of_ten(try parse_exponent(exponent)))
 }
 
 fn parse_exponent(text: Str) -> Int? {
+  claim result == notation.exponent(text.bytes)
+
   digits = text.strip_prefix("+") else text.strip_prefix("-") else text
   if digits.size > max_exponent_digits { return none }
   text.to_int()
@@ -48,6 +66,8 @@ fn power_of_ten(exponent: Int) -> Fraction {
 }
 
 fn parse_decimal(text: Str) -> Fraction? {
+  claim ratio_of(result) == notation.decimal(text.bytes)
+
   (whole, after_point) = cut_at_any(text, decimal_marks)
   places = after_point else ""
   numerator = try Nat.parse_decimal("{whole}{places}")

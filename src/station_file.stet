@@ -3,6 +3,7 @@ import csv
 import unicode
 import ./fraction
 import ./line { Chance, Station }
+import ./notation
 
 data Row { station: Text, stop: Text, restart: Text }
 
@@ -98,4 +99,11 @@ fn Row.to_station(self) -> Station {
   Station { name, stop, restart }
 }
 
-pub fn parse_chance(text: Str) -> Chance? { Chance.of(try fraction.parse(unicode.trim(text))) }
+pub fn parse_chance(text: Str) -> Chance? {
+  // Just the numbers from 0 to 1 are read, each as exactly its value.
+  spec written = notation.number(unicode.trim(text).bytes)
+  claim (result is not none) == (written is some(number) and number.above <= number.below)
+  claim if result is not none { fraction.is_read_as(written, result) }
+
+  Chance.of(try fraction.parse(unicode.trim(text)))
+}

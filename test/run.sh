@@ -41,6 +41,13 @@ Finishing   74.56%   7.46%    0.00%   17.98%
 END
 head -n 10 out | diff expected -
 
+# These are the longest numbers allowed. The sander is as likely to stop as to restart.
+longest="3,$(printf '%04999d' 7)E-999%"
+printf 'station;stop;restart\nCutting;0;1\nSanding;%s;%s\nFinishing;0;1\n' \
+  "$longest" "$longest" > longest.csv
+expect_exit 0 "$PROGRAM" longest.csv --room 1 --exact --repair-cut "$longest"
+grep -qx 'Output = 1/2' out
+
 expect_exit 1 "$PROGRAM" missing.csv --room 1
 expect_text err 'no such file or folder'
 

@@ -59,9 +59,9 @@ The first station is never starved, and the last is never blocked. At the end of
 
 ## What's proved, checked and tested
 
-The proofs refer to src/rules.stet, which restates "How a period goes" and to src/notation.stet, which restates how a number is written. Neither shares code with the program. That they say the same as those words is for a reader to judge.
+The proofs refer to src/rules.stet, which restates "How a period goes", and to src/notation.stet, which restates how a number is written. Neither shares code with the program. That they say the same as those words is for a reader to judge.
 
-**Proved,** for every text that's given as a chance or a repair cut: once the white space around it is dropped, it's read as exactly the number that's written, if that's a number from 0 to 1 with no more than 5,000 digits, and otherwise it's refused. Finding that text in the file is only tested.
+**Proved,** for every text that's given as a chance or a repair cut: once the white space around it is dropped, it's read as exactly the number that's written, if that's a number from 0 to 1 within the limits above and in NOTES.md, and otherwise it's refused. Finding that text in the file is only tested.
 
 **Proved,** for every line and every placement or room that's solved:
 

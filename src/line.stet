@@ -19,13 +19,18 @@ pub data Station {
 
 pub type Activity = working | broken | blocked | starved
 
-// The line at the start of a period: the carts in each waiting area, and each station's condition.
-pub data State { waiting: List<Int>, is_broken: List<Bool> }
-  where is_broken.size == waiting.size + 1
+pub type Condition = ready | broken
 
-// The line starts with no carts waiting and no station broken.
+// The line at the start of a period: the carts in each waiting area, and each station's condition.
+pub data State { waiting: List<Int>, conditions: List<Condition> }
+  where conditions.size == waiting.size + 1
+
+// The line starts with no carts waiting and every station ready.
 pub fn State.new(area_count: Size) -> State {
-  State { waiting: List.filled(area_count, 0), is_broken: List.filled(area_count + 1, false) }
+  State {
+    waiting: List.filled(area_count, 0),
+    conditions: List.filled(area_count + 1, Condition.ready),
+  }
 }
 
 // No waiting area holds more carts than it has space for, or fewer than none.
@@ -36,31 +41,31 @@ pub spec fn fits(waiting: [Int], spaces: [Size]) -> Bool {
 
 // There are only empty waiting areas between this station and a broken one upstream.
 fn State.lacks_work(self, station: Size) -> Bool {
-  claim if @is_broken.get(station) == false { result == rules.is_starved(self, station) }
+  claim if @conditions.get(station) == :ready { result == rules.is_starved(self, station) }
 
   station > 0
     and @waiting[station - 1] == 0
-    and (@is_broken[station - 1] or @lacks_work(station - 1))
+    and (@conditions[station - 1] is :broken or @lacks_work(station - 1))
 }
 
 // There are only full waiting areas between this station and a broken one downstream.
 fn State.lacks_room(self, spaces: [Size], station: Size) -> Bool {
-  claim if @is_broken.get(station) == false and not rules.is_starved(self, station) {
+  claim if @conditions.get(station) == :ready and not rules.is_starved(self, station) {
     result == rules.is_blocked(self, spaces, station)
   }
 
   station < spaces.size
     and @waiting[station] == spaces[station]
-    and (@is_broken[station + 1] or @lacks_room(spaces, station + 1))
+    and (@conditions[station + 1] is :broken or @lacks_room(spaces, station + 1))
 }
 
 pub fn State.activity(self, spaces: [Size], station: Size) -> Activity {
   claim result == rules.activity(self, spaces, station)
 
   // With no station broken, none is ever idle.
-  claim if not @is_broken.has(true) { result == :working }
+  claim if not @conditions.has(:broken) { result == :working }
 
-  if @is_broken[station] { return :broken }
+  if @conditions[station] is :broken { return :broken }
   if @lacks_work(station) { return :starved }
   if @lacks_room(spaces, station) { return :blocked }
   :working
@@ -85,16 +90,17 @@ fn State.waiting_after(self, spaces: [Size]) -> List<Int> {
 }
 
 // The odds on a station's condition in the next period.
-data Odds { broken: Nat, sound: Nat }
+data Odds { ready: Nat, broken: Nat }
 
 fn Station.odds_after(self, activity: Activity) -> Odds {
-  claim result.broken.value() == rules.station_ways_to(true, self, activity)
-  claim result.sound.value() == rules.station_ways_to(false, self, activity)
+  claim every condition: Condition {
+    result.on(condition) == rules.station_ways_to(condition, self, activity)
+  }
 
   match activity {
-    :working => Odds { broken: @stop.numerator, sound: ways_against(@stop) }
-    :broken => Odds { broken: ways_against(@restart), sound: @restart.numerator }
-    :blocked | :starved => Odds { broken: Nat.zero(), sound: Nat.from_u64(1) }
+    :working => Odds { ready: ways_against(@stop), broken: @stop.numerator }
+    :broken => Odds { ready: @restart.numerator, broken: ways_against(@restart) }
+    :blocked | :starved => Odds { ready: Nat.from_u64(1), broken: Nat.zero() }
   }
 }
 
@@ -127,7 +133,7 @@ pub fn State.outcomes(self, stations: [Station], spaces: [Size]) -> List<Outcome
 
   claim total_weight(result) == rules.ways_from(self, stations, spaces)
 
-  after_work = State { waiting: @waiting_after(spaces), is_broken: @is_broken }
+  after_work = State { waiting: @waiting_after(spaces), conditions: @conditions }
   spec waiting = after_work.waiting
   var outcomes: List<Outcome> = [Outcome { state: after_work, weight: Nat.from_u64(1) }]
   for at, station in stations {
@@ -148,43 +154,42 @@ pub fn State.outcomes(self, stations: [Station], spaces: [Size]) -> List<Outcome
   outcomes
 }
 
-// Splits each outcome in two, by whether this station is broken afterward.
+// Splits each outcome by this station's condition afterward.
 fn split_on_station(outcomes: [Outcome], station: Size, odds: Odds) -> List<Outcome> {
   claim every after in result {
     any earlier in outcomes { after.state.waiting == earlier.state.waiting }
   }
 
-  claim total_weight(result) == total_weight(outcomes) * (odds.broken.value() + odds.sound.value())
+  claim total_weight(result) == total_weight(outcomes) * odds.total()
   claim every next: State {
     weight_like(next, result, station + 1)
-      == weight_like(next, outcomes, station) * odds.on(next, station)
+      == weight_like(next, outcomes, station) * odds.on(rules.condition(next, station))
   }
 
   var split = List<Outcome>()
   for done, outcome in outcomes {
-    invariant total_weight(split)
-      == total_weight(outcomes[..done]) * (odds.broken.value() + odds.sound.value())
+    invariant total_weight(split) == total_weight(outcomes[..done]) * odds.total()
     invariant every next: State {
       weight_like(next, split, station + 1)
-        == weight_like(next, outcomes[..done], station) * odds.on(next, station)
+        == weight_like(next, outcomes[..done], station) * odds.on(rules.condition(next, station))
     }
 
-    if not odds.sound.is_zero() { split.push(outcome.branch(station, false, odds.sound)) }
-    if not odds.broken.is_zero() { split.push(outcome.branch(station, true, odds.broken)) }
+    if not odds.ready.is_zero() { split.push(outcome.branch(station, :ready, odds.ready)) }
+    if not odds.broken.is_zero() { split.push(outcome.branch(station, :broken, odds.broken)) }
   }
 
   split
 }
 
-fn Outcome.branch(self, station: Size, is_broken: Bool, ways: Nat) -> Outcome {
+fn Outcome.branch(self, station: Size, condition: Condition, ways: Nat) -> Outcome {
   claim result.state.waiting == @state.waiting
   claim result.weight.value() == @weight.value() * ways.value()
   claim every next: State {
     result.is_like(next, station + 1)
-      == (@is_like(next, station) and (next.is_broken.get(station) == true) == is_broken)
+      == (@is_like(next, station) and rules.condition(next, station) == condition)
   }
 
   var state = @state
-  state.is_broken[station] = is_broken
+  state.conditions[station] = condition
   Outcome { state, weight: @weight.mul(ways) }
 }

@@ -1,14 +1,18 @@
 // The line as README.md describes it, for claims to refer to. None of this runs, and it mustn't
 // call the code that it judges.
 import big { Nat }
-import ./line { Activity, State, Station }
+import ./line { Activity, Condition, State, Station }
+
+pub spec fn condition(state: State, station: Int) -> Condition {
+  state.conditions.get(station) else :ready
+}
 
 // No cart is waiting for it, and the station before it is broken or starved.
 pub spec fn is_starved(state: State, station: Int) -> Bool {
   0 < station <= state.waiting.size
-    and not state.is_broken[station]
+    and state.conditions[station] is :ready
     and state.waiting[station - 1] == 0
-    and (state.is_broken[station - 1] or is_starved(state, station - 1))
+    and (state.conditions[station - 1] is :broken or is_starved(state, station - 1))
 }
 
 // The waiting area after it is full, and the station after it is broken or blocked.
@@ -16,14 +20,14 @@ pub spec fn is_blocked(state: State, spaces: [Size], station: Int) -> Bool {
   decreases spaces.size - station
 
   0 <= station < min(spaces.size, state.waiting.size)
-    and not state.is_broken[station]
+    and state.conditions[station] is :ready
     and not is_starved(state, station)
     and state.waiting[station] == spaces[station]
-    and (state.is_broken[station + 1] or is_blocked(state, spaces, station + 1))
+    and (state.conditions[station + 1] is :broken or is_blocked(state, spaces, station + 1))
 }
 
 pub spec fn activity(state: State, spaces: [Size], station: Int) -> Activity {
-  if state.is_broken.get(station) == true { return :broken }
+  if condition(state, station) is :broken { return :broken }
   if is_starved(state, station) { return :starved }
   if is_blocked(state, spaces, station) { return :blocked }
   :working
@@ -54,15 +58,15 @@ pub spec fn station_ways(station: Station, doing: Activity) -> Int {
 }
 
 // How many of those leave it in this condition. A station that worked may stop, a broken one may
-// restart, and an idle one stays sound.
-pub spec fn station_ways_to(is_broken: Bool, station: Station, doing: Activity) -> Int {
+// restart, and an idle one stays ready.
+pub spec fn station_ways_to(next: Condition, station: Station, doing: Activity) -> Int {
   broken_ways = match doing {
     :working => station.stop.numerator.value()
     :broken => station.restart.denominator.value() - station.restart.numerator.value()
     :blocked | :starved => 0
   }
 
-  if is_broken { broken_ways } else { station_ways(station, doing) - broken_ways }
+  if next is :broken { broken_ways } else { station_ways(station, doing) - broken_ways }
 }
 
 // How many ways a period that starts in this state can end. The stations are independent, so their
@@ -80,7 +84,7 @@ pub spec fn condition_ways(state: State, next: State, stations: [Station], space
   last = stations.last() else return 1
   at = stations.size - 1
   condition_ways(state, next, stations[..at], spaces)
-    * station_ways_to(next.is_broken.get(at) == true, last, activity(state, spaces, at))
+    * station_ways_to(condition(next, at), last, activity(state, spaces, at))
 }
 
 // The chance that `next` follows `state` is this over `ways_from(state, …)`.
@@ -92,12 +96,12 @@ pub spec fn ways_between(state: State, next: State, stations: [Station], spaces:
   }
 }
 
-// The first state is the empty line with no station broken, and each other can follow an earlier
+// The first state is the empty line with every station ready, and each other can follow an earlier
 // one.
 pub spec fn are_reached(states: [State], stations: [Station], spaces: [Size]) -> Bool {
   states.size > 0
     and states[0].waiting.all(carts => carts == 0)
-    and not states[0].is_broken.has(true)
+    and states[0].conditions.all(first => first is :ready)
     and every at in 1..states.size {
       any earlier in 0..at {
         ways_between(states[earlier], states[at], stations, spaces) > 0

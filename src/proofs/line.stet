@@ -3,18 +3,21 @@ part of line
 
 // The first `count` stations are in the same condition in this outcome as in `next`.
 spec fn Outcome.is_like(self, next: State, count: Int) -> Bool {
-  every at in 0..count {
-    (@state.is_broken.get(at) == true) == (next.is_broken.get(at) == true)
-  }
+  every at in 0..count { rules.condition(@state, at) == rules.condition(next, at) }
 }
 
 spec fn weight_like(next: State, outcomes: [Outcome], count: Int) -> Int {
   outcomes.sum(outcome => if outcome.is_like(next, count) { outcome.weight.value() } else { 0 })
 }
 
-spec fn Odds.on(self, next: State, station: Int) -> Int {
-  if next.is_broken.get(station) == true { @broken.value() } else { @sound.value() }
+spec fn Odds.on(self, condition: Condition) -> Int {
+  match condition {
+    :ready => @ready.value()
+    :broken => @broken.value()
+  }
 }
+
+spec fn Odds.total(self) -> Int { @ready.value() + @broken.value() }
 
 proof fn all_stations_decide(next: State, outcomes: [Outcome], waiting: [Int]) {
   require every outcome in outcomes { outcome.state.waiting == waiting }

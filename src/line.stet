@@ -15,11 +15,13 @@ pub data Station {
   name: Text,
   stop: Chance,     // that it's broken after a period of work
   restart: Chance,  // that it's repaired after a period of being broken
-} where not restart.is_zero()
+  speed: Chance,    // the carts that it does in an average period, if nothing holds it up
+} where not restart.is_zero(), not speed.is_zero()
 
 pub type Activity = working | broken | blocked | starved
 
-pub type Condition = ready | broken
+// A busy station spends the period working, but takes no cart and hands on none.
+pub type Condition = ready | busy | broken
 
 // The line at the start of a period: the carts in each waiting area, and each station's condition.
 pub data State { waiting: List<Int>, conditions: List<Condition> }
@@ -39,16 +41,16 @@ pub spec fn fits(waiting: [Int], spaces: [Size]) -> Bool {
     and every area in 0..spaces.size { 0 <= waiting[area] <= spaces[area] }
 }
 
-// There are only empty waiting areas between this station and a broken one upstream.
+// There are only empty waiting areas between this station and a broken or busy one upstream.
 fn State.lacks_work(self, station: Size) -> Bool {
   claim if @conditions.get(station) == :ready { result == rules.is_starved(self, station) }
 
   station > 0
     and @waiting[station - 1] == 0
-    and (@conditions[station - 1] is :broken or @lacks_work(station - 1))
+    and (@conditions[station - 1] is not :ready or @lacks_work(station - 1))
 }
 
-// There are only full waiting areas between this station and a broken one downstream.
+// There are only full waiting areas between this station and a broken or busy one downstream.
 fn State.lacks_room(self, spaces: [Size], station: Size) -> Bool {
   claim if @conditions.get(station) == :ready and not rules.is_starved(self, station) {
     result == rules.is_blocked(self, spaces, station)
@@ -56,24 +58,29 @@ fn State.lacks_room(self, spaces: [Size], station: Size) -> Bool {
 
   station < spaces.size
     and @waiting[station] == spaces[station]
-    and (@conditions[station + 1] is :broken or @lacks_room(spaces, station + 1))
+    and (@conditions[station + 1] is not :ready or @lacks_room(spaces, station + 1))
 }
 
 pub fn State.activity(self, spaces: [Size], station: Size) -> Activity {
   claim result == rules.activity(self, spaces, station)
 
-  // With no station broken, none is ever idle.
-  claim if not @conditions.has(:broken) { result == :working }
+  // With no station broken or busy, none is ever idle.
+  claim if not @conditions.has(:broken) and not @conditions.has(:busy) { result == :working }
 
-  if @conditions[station] is :broken { return :broken }
-  if @lacks_work(station) { return :starved }
-  if @lacks_room(spaces, station) { return :blocked }
-  :working
+  match @conditions[station] {
+    :broken => :broken
+    :busy => :working
+    :ready if @lacks_work(station) => :starved
+    :ready if @lacks_room(spaces, station) => :blocked
+    :ready => :working
+  }
 }
 
 // The number of carts that a station gets through in this period.
-fn State.carts_done(self, spaces: [Size], station: Size) -> Int {
-  if @activity(spaces, station) is :working { 1 } else { 0 }
+pub fn State.carts_done(self, spaces: [Size], station: Size) -> Int {
+  claim result == rules.carts_done(self, spaces, station)
+
+  if @conditions[station] is :ready and @activity(spaces, station) is :working { 1 } else { 0 }
 }
 
 fn State.waiting_after(self, spaces: [Size]) -> List<Int> {
@@ -90,7 +97,7 @@ fn State.waiting_after(self, spaces: [Size]) -> List<Int> {
 }
 
 // The odds on a station's condition in the next period.
-data Odds { ready: Nat, broken: Nat }
+data Odds { ready: Nat, busy: Nat, broken: Nat }
 
 fn Station.odds_after(self, activity: Activity) -> Odds {
   claim every condition: Condition {
@@ -98,9 +105,18 @@ fn Station.odds_after(self, activity: Activity) -> Odds {
   }
 
   match activity {
-    :working => Odds { ready: ways_against(@stop), broken: @stop.numerator }
-    :broken => Odds { ready: @restart.numerator, broken: ways_against(@restart) }
-    :blocked | :starved => Odds { ready: Nat.from_u64(1), broken: Nat.zero() }
+    :working => @odds_at_speed(sound: ways_against(@stop), broken: @stop.numerator)
+    :broken => @odds_at_speed(sound: @restart.numerator, broken: ways_against(@restart))
+    :blocked | :starved => Odds { ready: Nat.from_u64(1), busy: Nat.zero(), broken: Nat.zero() }
+  }
+}
+
+// The ways to be sound are shared between ready and busy, as the station's speed says.
+fn Station.odds_at_speed(self, sound: Nat, broken: Nat) -> Odds {
+  Odds {
+    ready: sound.mul(@speed.numerator),
+    busy: sound.mul(ways_against(@speed)),
+    broken: broken.mul(@speed.denominator),
   }
 }
 
@@ -175,6 +191,7 @@ fn split_on_station(outcomes: [Outcome], station: Size, odds: Odds) -> List<Outc
     }
 
     if not odds.ready.is_zero() { split.push(outcome.branch(station, :ready, odds.ready)) }
+    if not odds.busy.is_zero() { split.push(outcome.branch(station, :busy, odds.busy)) }
     if not odds.broken.is_zero() { split.push(outcome.branch(station, :broken, odds.broken)) }
   }
 

@@ -50,3 +50,26 @@ test "an outcome that has no chance is left out" {
   outcomes = State(2).outcomes([station("0", "1"), station("1", "1"), station("0", "1")], [1, 1])
   expect outcomes is [only] and only.state.conditions == [:ready, :broken, :ready]
 }
+
+test "a busy station works, but moves no cart and holds up its neighbors" {
+  state = State { waiting: [1, 1], conditions: [:ready, :busy, :ready] }
+  expect activities(state, [2, 2]) == [:working, :working, :working]
+  expect state.waiting_after([2, 2]) == [2, 0]
+  expect activities(State { ..state, waiting: [2, 0] }, [2, 2]) == [:blocked, :working, :starved]
+}
+
+test "a busy station is never starved or blocked" {
+  state = State { waiting: [0, 0], conditions: [:broken, :busy, :broken] }
+  expect activities(state, [0, 0]) == [:broken, :working, :broken]
+}
+
+test "after work or a repair, a sound station is ready at its speed, and an idle one stays ready" {
+  stations = List.filled(3, station("1/5", "1/4", "2/3"))
+  (condition, expected): (Condition, List<Text>) = each(
+    (:busy, ["[ready, ready, ready] 8", "[ready, busy, ready] 4", "[ready, broken, ready] 3"]),
+    (:broken, ["[ready, ready, ready] 2", "[ready, busy, ready] 1", "[ready, broken, ready] 9"]),
+  )
+  state = State { waiting: [0, 0], conditions: [:ready, condition, :ready] }
+  outcomes = state.outcomes(stations, [0, 0])
+  expect outcomes.map(outcome => "{outcome.state.conditions} {outcome.weight}") == expected
+}

@@ -7,8 +7,9 @@ import ./rules
 
 part proofs/performance
 
-// The number of periods that one station spends on each activity.
-pub data Tally { working: Nat, broken: Nat, blocked: Nat, starved: Nat }
+// The number of periods that one station spends on each activity, and the carts that it gets
+// through in them.
+pub data Tally { working: Nat, broken: Nat, blocked: Nat, starved: Nat, carts: Nat }
 
 pub spec fn Tally.total(self) -> Int {
   @working.value() + @broken.value() + @blocked.value() + @starved.value()
@@ -33,7 +34,7 @@ pub type Performance {
   claim every tally in @tallies { tally.total() == @periods.value() }
   // The same number of carts passes through each station as through the next.
   claim every area in 0..@spaces.size {
-    @tallies[area].working.value() == @tallies[area + 1].working.value()
+    @tallies[area].carts.value() == @tallies[area + 1].carts.value()
   }
 
 pub fn Performance.share(self, station: Size, activity: Activity) -> Fraction {
@@ -64,17 +65,18 @@ pub fn Performance.average_share(self, activity: Activity) -> Fraction {
 pub fn Performance.output(self) -> Fraction {
   claim result == @carts_a_period()
 
-  @share(@spaces.size, :working)
+  Fraction { numerator: @tallies[@spaces.size].carts, denominator: @periods }
 }
 
 pub spec fn Performance.carts_a_period(self) -> Fraction {
-  Fraction { numerator: @tallies[@spaces.size].working, denominator: @periods }
+  Fraction { numerator: @tallies[@spaces.size].carts, denominator: @periods }
 }
 
 // The two rules again, in terms of the fractions that the report is given.
 pub proof fn shares_keep_the_rules(solved: Performance, station: Size) {
   require station < solved.tallies.size
-  claim solved.share(station, :working) == solved.output()
+  claim Fraction { numerator: solved.tallies[station].carts, denominator: solved.periods }
+    == solved.output()
   claim every activity: Activity {
     solved.share(station, activity).denominator == solved.periods
   }
@@ -85,8 +87,8 @@ pub proof fn shares_keep_the_rules(solved: Performance, station: Size) {
       + solved.share(station, :starved).numerator.value()
     == solved.periods.value()
 
-  same_work_downstream(solved, station, solved.spaces.size)
-  solved.tallies[station].working.equals_by_value(solved.tallies[solved.spaces.size].working)
+  same_carts_downstream(solved, station, solved.spaces.size)
+  solved.tallies[station].carts.equals_by_value(solved.tallies[solved.spaces.size].carts)
 }
 
 pub fn solve(stations: [Station], spaces: [Size]) -> Performance {
@@ -116,12 +118,16 @@ pub fn solve(stations: [Station], spaces: [Size]) -> Performance {
       }
     }
 
+    invariant every at in 0..station {
+      tallies[at].carts.value() == rules.carts_through(at, states, run.periods, spaces)
+    }
+
     tallies.push(tally_up(station, states, spaces, run.periods))
   }
 
   prove every area in 0..spaces.size {
-    rules.time_spent(area, :working, states, run.periods, spaces)
-      == rules.time_spent(area + 1, :working, states, run.periods, spaces)
+    rules.carts_through(area, states, run.periods, spaces)
+      == rules.carts_through(area + 1, states, run.periods, spaces)
   } by {
     flow_is_equal(area, states, spaces, moves, run)
   }
@@ -129,12 +135,14 @@ pub fn solve(stations: [Station], spaces: [Size]) -> Performance {
   Performance { spaces, periods: total(run.periods), tallies }
 }
 
-// Every one of these periods is counted, under the heading for what each station does in it.
+// Every one of these periods is counted, under the heading for what each station does in it, and
+// so is every cart.
 pub spec fn Performance.counts(self, states: [State], periods: [Nat]) -> Bool {
   @periods.value() == periods.sum(time => time.value()) and every station, tally in @tallies {
-    every doing: Activity {
-      tally.of(doing) == rules.time_spent(station, doing, states, periods, @spaces)
-    }
+    tally.carts.value() == rules.carts_through(station, states, periods, @spaces)
+      and every doing: Activity {
+        tally.of(doing) == rules.time_spent(station, doing, states, periods, @spaces)
+      }
   }
 }
 
@@ -231,6 +239,7 @@ fn Numbering.moves_to(edit self, outcomes: [Outcome], from: Size) -> List<Move> 
 fn tally_up(station: Size, states: [State], spaces: [Size], periods: [Nat]) -> Tally {
   require states.size == periods.size
   claim result.total() == periods.sum(time => time.value())
+  claim result.carts.value() == rules.carts_through(station, states, periods, spaces)
   claim every doing: Activity {
     result.of(doing) == rules.time_spent(station, doing, states, periods, spaces)
   }
@@ -240,9 +249,11 @@ fn tally_up(station: Size, states: [State], spaces: [Size], periods: [Nat]) -> T
     broken: Nat.zero(),
     blocked: Nat.zero(),
     starved: Nat.zero(),
+    carts: Nat.zero(),
   }
 
   for state, time in periods {
+    invariant tally.carts.value() == rules.carts_through(station, states, periods[..state], spaces)
     invariant every doing: Activity {
       tally.of(doing) == rules.time_spent(station, doing, states, periods[..state], spaces)
     }
@@ -253,6 +264,8 @@ fn tally_up(station: Size, states: [State], spaces: [Size], periods: [Nat]) -> T
       :blocked => tally.blocked = tally.blocked.add(time)
       :starved => tally.starved = tally.starved.add(time)
     }
+
+    if states[state].carts_done(spaces, station) == 1 { tally.carts = tally.carts.add(time) }
   }
 
   tally

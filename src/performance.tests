@@ -1,5 +1,5 @@
 import ./plain_model
-import ./samples { DrawnLine, FineLine, station }
+import ./samples { DrawnLine, FineLine, SlowLine, number, station }
 
 fn Performance.exact_shares(self, at: Size) -> Text {
   Activity.all.map(activity => @share(at, activity).exact()).join(" ")
@@ -29,8 +29,19 @@ test "a chance far too small for a float still counts" {
   expect solve(stations, [1, 1]).output().exact() == "1{zeros}0/1{zeros}1"
 }
 
+test "a lone slow sander works all the time, and sets the pace whatever the space" {
+  solved = solve(
+    [station("0", "1"), station("0", "1", "2/3"), station("0", "1")],
+    [each(0, 3), each(0, 3)],
+  )
+  expect solved.output().exact() == "2/3"
+  expect solved.exact_shares(0) == "2/3 0 1/3 0"
+  expect solved.exact_shares(1) == "1 0 0 0"
+  expect solved.exact_shares(2) == "2/3 0 0 1/3"
+}
+
 // Where a line can get to depends only on which of its chances are 0 or 1. So these are all the
-// kinds of line that there are, and solving would panic if one had two long runs.
+// kinds of line that there are at full speed, and solving would panic if one had two long runs.
 test "every kind of line has one long run" {
   set_time_limit(120s)
   kinds = ["0", "1/2", "1"].flat_map(stop => ["1/2", "1"].map(restart => station(stop, restart)))
@@ -41,11 +52,27 @@ test "every kind of line has one long run" {
   }
 }
 
+test "every kind of three-station line with speeds has one long run" {
+  set_time_limit(120s)
+  kinds = ["0", "1/2", "1"].flat_map(
+    stop => ["1/2", "1"].flat_map(
+      restart => ["1/2", "1"].map(speed => station(stop, restart, speed))
+    )
+  )
+  spaces: List<Size> = each([0, 0], [1, 0], [1, 2])
+  for code in 0..kinds.size.pow(3) {
+    stations = List.filled_by(3, at => kinds[code / kinds.size.pow(at) % kinds.size])
+    expect not solve(stations, spaces).output().is_zero()
+  }
+}
+
 type Space = Size where it <= 2
 
 fn expect_plain_shares(stations: [Station], spaces: [Size]) {
   solved = solve(stations, spaces)
-  for at, expected in plain_model.shares(stations, spaces) {
+  plain = plain_model.long_run(stations, spaces)
+  expect (plain_model.float(solved.output()) - plain.output).abs() < 1e-9
+  for at, expected in plain.shares {
     for activity in Activity.all {
       expect (plain_model.float(solved.share(at, activity)) - expected[Int(activity)]).abs() < 1e-9
     }
@@ -89,6 +116,47 @@ test "stops equal restarts, and a reversed line has the same output" (
   for at, bench in stations {
     stops = solved.share(at, :working).times(bench.stop)
     expect stops.compare(solved.share(at, :broken).times(bench.restart)) == 0
+  }
+
+  expect solve(stations.reversed(), spaces.reversed()).output().compare(solved.output()) == 0
+}
+
+// A slow station has three conditions to be in, so these lines get less room.
+type SmallAreas = [Space; 3] where it[0] + it[1] + it[2] <= 2
+
+test "the plain model agrees when stations are slow" (drawn: SlowLine, areas: SmallAreas) {
+  set_time_limit(120s)
+  stations = drawn.stations()
+  expect_plain_shares(stations, areas[..stations.size - 1].map(space => Size(space)))
+}
+
+test "the plain model agrees on the example line with finer speeds and more room" {
+  set_time_limit(120s)
+  (speeds, spaces): (List<Text>, List<Size>) = each(
+    (["1", "1", "4/6", "1"], [0, 5, 1]),
+    (["0.9", "1", "1", "5/7"], [2, 1, 1]),
+    (["0.93", "3/11", "0.61"], [4, 3]),
+  )
+  stations = List.filled_by(speeds.size, at => Station {
+    ..samples.furniture_line()[at],
+    speed: number(speeds[at]),
+  })
+
+  expect_plain_shares(stations, spaces)
+}
+
+test "a speed times its working share is the output, and a reversed line has the same" (
+  drawn: SlowLine,
+  areas: SmallAreas,
+) {
+  set_time_limit(120s)
+  stations = drawn.stations()
+  spaces = areas[..stations.size - 1].map(space => Size(space))
+  solved = solve(stations, spaces)
+  for at, bench in stations {
+    working = solved.share(at, :working)
+    expect working.times(bench.speed).compare(solved.output()) == 0
+    expect working.times(bench.stop).compare(solved.share(at, :broken).times(bench.restart)) == 0
   }
 
   expect solve(stations.reversed(), spaces.reversed()).output().compare(solved.output()) == 0

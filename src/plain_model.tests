@@ -4,24 +4,26 @@
 import ./fraction { Fraction }
 import ./line { Activity, Station }
 
-data Floor { carts: List<Int>, is_down: List<Bool> }
+type Bench = ready | busy | down
+data Floor { carts: List<Int>, benches: List<Bench> }
 
 pub fn float(value: Fraction) -> F64 {
   value.numerator.to_integer().divide_to_float(value.denominator.to_integer())
     else panic("a chance fits in a float")
 }
 
-// Every sound station tries to work, and gives up once it finds that it has no cart or no room.
+// Every ready station tries to move a cart, and gives up once it finds that it has no cart or no
+// room. A busy one works without trying.
 fn Floor.activities(self, spaces: [Size]) -> List<Activity> {
-  var doing = @is_down.map(is_down => if is_down { Activity.broken } else { Activity.working })
+  var doing = @benches.map(bench => if bench == :down { Activity.broken } else { Activity.working })
   for area, carts in @carts {
-    if doing[area + 1] == :working and carts == 0 and doing[area] != :working {
+    if @moves_cart(area + 1, doing) and carts == 0 and not @moves_cart(area, doing) {
       doing[area + 1] = :starved
     }
   }
 
   for area, carts in reverse @carts {
-    if doing[area] == :working and carts == spaces[area] and doing[area + 1] != :working {
+    if @moves_cart(area, doing) and carts == spaces[area] and not @moves_cart(area + 1, doing) {
       doing[area] = :blocked
     }
   }
@@ -29,36 +31,46 @@ fn Floor.activities(self, spaces: [Size]) -> List<Activity> {
   doing
 }
 
+fn Floor.moves_cart(self, at: Int, doing: [Activity]) -> Bool {
+  @benches[at] == :ready and doing[at] == :working
+}
+
 fn Floor.next(self, stations: [Station], spaces: [Size]) -> List<(Floor, F64)> {
   doing = @activities(spaces)
   var carts = @carts
-  for at, activity in doing {
-    if activity == :working and at > 0 { carts[at - 1] -= 1 }
-    if activity == :working and at < carts.size { carts[at] += 1 }
+  for at in 0..stations.size {
+    if @moves_cart(at, doing) and at > 0 { carts[at - 1] -= 1 }
+    if @moves_cart(at, doing) and at < carts.size { carts[at] += 1 }
   }
 
   var floors = List<(Floor, F64)>()
-  for bits in 0..1 << stations.size {
-    is_down = List.filled_by(stations.size, at => (bits >> at) % 2 == 1)
+  for code in 0..3.pow(stations.size) {
+    benches = List.filled_by(stations.size, at => Bench.all[code / 3.pow(at) % 3])
     var chance = 1.0
     for at, station in stations {
-      down = match doing[at] {
-        :working => float(station.stop)
-        :broken => 1.0 - float(station.restart)
-        :blocked | :starved => 0.0
+      (down, ready_if_sound) = match doing[at] {
+        :working => (float(station.stop), float(station.speed))
+        :broken => (1.0 - float(station.restart), float(station.speed))
+        :blocked | :starved => (0.0, 1.0)
       }
 
-      chance *= if is_down[at] { down } else { 1.0 - down }
+      chance *= match benches[at] {
+        :down => down
+        :ready => (1.0 - down) * ready_if_sound
+        :busy => (1.0 - down) * (1.0 - ready_if_sound)
+      }
     }
 
-    if chance > 0.0 { floors.push((Floor { carts, is_down }, chance)) }
+    if chance > 0.0 { floors.push((Floor { carts, benches }, chance)) }
   }
 
   floors
 }
 
 fn settled_chances(stations: [Station], spaces: [Size]) -> List<(Floor, F64)> {
-  var floors: List<Floor> = [Floor { carts: spaces.map(_ => 0), is_down: stations.map(_ => false) }]
+  var floors: List<Floor> = [
+    Floor { carts: spaces.map(_ => 0), benches: stations.map(_ => Bench.ready) },
+  ]
   var steps = List<(Int, Int, F64)>(), visited = 0
   while visited < floors.size {
     for (floor, chance) in floors[visited].next(stations, spaces) {
@@ -106,12 +118,16 @@ fn eliminate(take rows: List<List<F64>>) -> List<F64> {
   values
 }
 
-// Returns each station's long-run shares, in the order of `Activity.all`.
-pub fn shares(stations: [Station], spaces: [Size]) -> List<[F64; 4]> {
-  var by_station = List.filled(stations.size, [0.0; 4])
+// Each station's shares are in the order of `Activity.all`.
+pub data Figures { shares: List<[F64; 4]>, output: F64 }
+
+pub fn long_run(stations: [Station], spaces: [Size]) -> Figures {
+  var figures = Figures { shares: List.filled(stations.size, [0.0; 4]), output: 0.0 }
   for (floor, chance) in settled_chances(stations, spaces) {
-    for at, activity in floor.activities(spaces) { by_station[at][Int(activity)] += chance }
+    doing = floor.activities(spaces)
+    for at, activity in doing { figures.shares[at][Int(activity)] += chance }
+    if floor.moves_cart(spaces.size, doing) { figures.output += chance }
   }
 
-  by_station
+  figures
 }

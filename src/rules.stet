@@ -7,15 +7,16 @@ pub spec fn condition(state: State, station: Int) -> Condition {
   state.conditions.get(station) else :ready
 }
 
-// No cart is waiting for it, and the station before it is broken or starved.
+// It's ready, no cart is waiting for it, and the station before it is broken, busy or starved.
 pub spec fn is_starved(state: State, station: Int) -> Bool {
   0 < station <= state.waiting.size
     and state.conditions[station] is :ready
     and state.waiting[station - 1] == 0
-    and (state.conditions[station - 1] is :broken or is_starved(state, station - 1))
+    and (state.conditions[station - 1] is :broken | :busy or is_starved(state, station - 1))
 }
 
-// The waiting area after it is full, and the station after it is broken or blocked.
+// It's ready, the waiting area after it is full, and the station after it is broken, busy or
+// blocked.
 pub spec fn is_blocked(state: State, spaces: [Size], station: Int) -> Bool {
   decreases spaces.size - station
 
@@ -23,7 +24,7 @@ pub spec fn is_blocked(state: State, spaces: [Size], station: Int) -> Bool {
     and state.conditions[station] is :ready
     and not is_starved(state, station)
     and state.waiting[station] == spaces[station]
-    and (state.conditions[station + 1] is :broken or is_blocked(state, spaces, station + 1))
+    and (state.conditions[station + 1] is :broken | :busy or is_blocked(state, spaces, station + 1))
 }
 
 pub spec fn activity(state: State, spaces: [Size], station: Int) -> Activity {
@@ -33,7 +34,9 @@ pub spec fn activity(state: State, spaces: [Size], station: Int) -> Activity {
   :working
 }
 
+// A working station gets through one cart, unless it's busy.
 pub spec fn carts_done(state: State, spaces: [Size], station: Int) -> Int {
+  if condition(state, station) is :busy { return 0 }
   if activity(state, spaces, station) is :working { 1 } else { 0 }
 }
 
@@ -51,22 +54,27 @@ pub spec fn station_ways(station: Station, doing: Activity) -> Int {
   claim result > 0
 
   match doing {
-    :working => station.stop.denominator.value()
-    :broken => station.restart.denominator.value()
+    :working => station.stop.denominator.value() * station.speed.denominator.value()
+    :broken => station.restart.denominator.value() * station.speed.denominator.value()
     :blocked | :starved => 1
   }
 }
 
-// How many of those leave it in this condition. A station that worked may stop, a broken one may
-// restart, and an idle one stays ready.
+// How many of those leave it in this condition. A station that worked may stop, and a broken one
+// may restart. If it's then sound, its speed is its chance of being ready. An idle one stays ready.
 pub spec fn station_ways_to(next: Condition, station: Station, doing: Activity) -> Int {
-  broken_ways = match doing {
-    :working => station.stop.numerator.value()
-    :broken => station.restart.denominator.value() - station.restart.numerator.value()
-    :blocked | :starved => 0
+  Station { stop, restart, speed, .. } = station
+  sound_ways = match doing {
+    :working => stop.denominator.value() - stop.numerator.value()
+    :broken => restart.numerator.value()
+    :blocked | :starved => return if next is :ready { 1 } else { 0 }
   }
 
-  if next is :broken { broken_ways } else { station_ways(station, doing) - broken_ways }
+  match next {
+    :ready => sound_ways * speed.numerator.value()
+    :busy => sound_ways * (speed.denominator.value() - speed.numerator.value())
+    :broken => station_ways(station, doing) - sound_ways * speed.denominator.value()
+  }
 }
 
 // How many ways a period that starts in this state can end. The stations are independent, so their
@@ -156,4 +164,10 @@ pub spec fn time_spent(
 ) -> Int {
   range_list(0, min(states.size, periods.size))
     .sum(at => if activity(states[at], spaces, station) == doing { periods[at].value() } else { 0 })
+}
+
+// How many carts a station gets through in those periods.
+pub spec fn carts_through(station: Int, states: [State], periods: [Nat], spaces: [Size]) -> Int {
+  range_list(0, min(states.size, periods.size))
+    .sum(at => periods[at].value() * carts_done(states[at], spaces, station))
 }

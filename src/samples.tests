@@ -2,8 +2,8 @@
 import ./fraction { Fraction }
 import ./line { Station }
 
-pub fn station(stop: Str, restart: Str) -> Station {
-  Station { name: "bench", stop: number(stop), restart: number(restart) }
+pub fn station(stop: Str, restart: Str, speed: Str = "1") -> Station {
+  Station { name: "bench", stop: number(stop), restart: number(restart), speed: number(speed) }
 }
 
 pub fn number(text: Str) -> Fraction { fraction.parse(text) else panic("the test gave a number") }
@@ -20,6 +20,16 @@ pub data DrawnLine { quarters: [(StopQuarters, RestartQuarters); 4], has_fourth:
 pub fn DrawnLine.stations(self) -> List<Station> {
   used = @quarters[..if @has_fourth { 4 } else { 3 }]
   used.map(((stop, restart)) => station("{stop}/4", "{restart}/4"))
+}
+
+// A drawn line whose speeds come in quarters too.
+pub type SpeedQuarters = u8 where 1 <= it <= 4
+pub data SlowLine { line: DrawnLine, speeds: [SpeedQuarters; 4] }
+
+pub fn SlowLine.stations(self) -> List<Station> {
+  var stations = @line.stations()
+  for at, edit bench in stations { bench.speed = number("{@speeds[at]}/4") }
+  stations
 }
 
 // Each chance is drawn as the ways for it and against it, so its denominator can be anything up

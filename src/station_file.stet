@@ -1,7 +1,7 @@
 // Reads the planner's stations from CSV, with commas or semicolons between its cells.
 import csv
 import unicode
-import ./fraction
+import ./fraction { Fraction }
 import ./line { Chance, Station }
 import ./notation
 
@@ -96,7 +96,7 @@ fn Row.to_station(self) -> Station {
   stop = parse_chance(@stop) else fail Mistake.bad_stop
   restart = parse_chance(@restart) else fail Mistake.bad_restart
   if restart.is_zero() { fail Mistake.never_restarts }
-  Station { name, stop, restart }
+  Station { name, stop, restart, speed: Fraction(1, 1) }
 }
 
 pub fn parse_chance(text: Str) -> Chance? {

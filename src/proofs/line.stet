@@ -13,11 +13,12 @@ spec fn weight_like(next: State, outcomes: [Outcome], count: Int) -> Int {
 spec fn Odds.on(self, condition: Condition) -> Int {
   match condition {
     :ready => @ready.value()
+    :busy => @busy.value()
     :broken => @broken.value()
   }
 }
 
-spec fn Odds.total(self) -> Int { @ready.value() + @broken.value() }
+spec fn Odds.total(self) -> Int { @ready.value() + @busy.value() + @broken.value() }
 
 proof fn all_stations_decide(next: State, outcomes: [Outcome], waiting: [Int]) {
   require every outcome in outcomes { outcome.state.waiting == waiting }

@@ -1,7 +1,8 @@
 // Why the chain is the line's own, and the same number of carts passes through every station.
 part of performance
 
-// A waiting area gains a cart when the station before it works, and loses one when the next does.
+// A waiting area gains each cart that the station before it does, and loses each that the next
+// does.
 proof fn flow_is_equal(
   area: Size,
   states: [State],
@@ -12,25 +13,24 @@ proof fn flow_is_equal(
   require area < spaces.size and run.periods.size == states.size and run.balances(moves)
   require every state in states { line.fits(state.waiting, spaces) }
   require every move in moves { passes_carts(move, states, spaces) }
-  claim rules.time_spent(area, :working, states, run.periods, spaces)
-    == rules.time_spent(area + 1, :working, states, run.periods, spaces)
+  claim rules.carts_through(area, states, run.periods, spaces)
+    == rules.carts_through(area + 1, states, run.periods, spaces)
 
   gain = states.map(state => rules.carts_done(state, spaces, area))
   loss = states.map(state => rules.carts_done(state, spaces, area + 1))
   chain.gains_equal_losses(moves, run, states.map(state => state.waiting[area]), gain, loss)
 
-  // Both sides count the periods in which a station works.
-  prove run.sum_below(states.size, gain)
-    == rules.time_spent(area, :working, states, run.periods, spaces)
+  // Both sides count the carts that a station gets through.
+  prove run.sum_below(states.size, gain) == rules.carts_through(area, states, run.periods, spaces)
   prove run.sum_below(states.size, loss)
-    == rules.time_spent(area + 1, :working, states, run.periods, spaces)
+    == rules.carts_through(area + 1, states, run.periods, spaces)
 }
 
-proof fn same_work_downstream(solved: Performance, station: Int, later: Int) {
+proof fn same_carts_downstream(solved: Performance, station: Int, later: Int) {
   require 0 <= station <= later < solved.tallies.size
-  claim solved.tallies[station].working.value() == solved.tallies[later].working.value()
+  claim solved.tallies[station].carts.value() == solved.tallies[later].carts.value()
 
-  if station < later { same_work_downstream(solved, station, later - 1) }
+  if station < later { same_carts_downstream(solved, station, later - 1) }
 }
 
 // There's a move for each outcome, in the same order.

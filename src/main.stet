@@ -17,6 +17,7 @@ data Options {
   file: cli.FileOrDash,
   room: Size,                // how many carts can wait, in all
   repair_cut: Text = "10%",  // how much of a station's repair time an improvement would save
+  speeds: Bool,              // read each station's carts a period from the column speed
   exact: Bool,               // also print the results as fractions
 }
 
@@ -37,7 +38,12 @@ fn main() -> u8 {
     cli.invalid("carts", "--repair-cut must be from 0 to 1, such as 0.1, 10% or 1/10")
   )
 
-  stations = station_file.parse(read_text(options.file)) catch e { return complain(1, "{e}") }
+  sheet = read_text(options.file) catch e { return complain(1, "{e}") }
+  stations = station_file.parse(sheet, options.speeds) catch e { return complain(1, "{e}") }
+  if not options.speeds and station_file.has_speed_column(sheet) {
+    Log.line("carts: the speed column is ignored; --speeds would use it")
+  }
+
   if effort.may_be_slow(stations, options.room, cut) {
     Log.line(
       "carts: this may take a long time to solve exactly; less room or fewer digits is quicker"

@@ -441,3 +441,61 @@ test "the report is the same however the sheet was saved" (
     expect run_command("- --room 1 --exact --repair-cut {cut.cell()}", input: saved) == expected
   })
 }
+
+test "without --speeds, a speed column only brings a note" with scenarios {
+  sheet =
+    "station,stop,restart,speed\nCutting,2%,25%,quick\nSanding,5%,20%,1/2\nFinishing,3%,30%,\n"
+  expected = """
+    Best placement: Cutting [1] Sanding [1] Finishing
+    Output: 0.723254 carts a period
+    Best repair improvement: Sanding, +0.013120 carts a period
+
+    Each station's time, with the best placement
+    Station    Working  Broken  Blocked  Starved
+    Cutting     72.33%   5.79%   21.89%    0.00%
+    Sanding     72.33%  18.08%    5.27%    4.32%
+    Finishing   72.33%   7.23%    0.00%   20.44%
+
+    If one station's repairs took 10.00% less time, with the best placement
+    Station    Restart  Improved    Output       Gain
+    Cutting     25.00%    27.78%  0.727208  +0.003954
+    Sanding     20.00%    22.22%  0.736375  +0.013120
+    Finishing   30.00%    33.33%  0.728197  +0.004943
+
+    Every placement of 2 spaces, best first
+    Spaces    Output  Mean blocked  Mean starved
+    1+1     0.723254         9.05%         8.26%
+    0+2     0.723140         8.63%         8.69%
+    2+0     0.718537         9.76%         8.08%
+
+    The best placement of each number of spaces, from none to 2
+    Spaces    Output  Mean blocked  Mean starved
+    0+0     0.702800        10.27%         9.38%
+    0+1     0.714534         9.33%         8.98%
+    1+1     0.723254         9.05%         8.26%
+
+    """
+  note = "carts: the speed column is ignored; --speeds would use it\n"
+  with_tool(() => {
+    expect run_command("- --room 2", input: sheet)
+      == CommandResult { stdout: expected, stderr: note }
+  })
+}
+
+test "with --speeds, a missing column or a bad speed exits with 1" with scenarios {
+  sheet = "station,stop,restart,speed\nCutting,2%,25%,1\nSanding,5%,20%,0\nFinishing,3%,30%,1\n"
+  with_tool(() => {
+    expect run_command("line.csv --room 1 --speeds")
+      == refusal("the first row has no column named speed")
+    expect run_command("- --room 1 --speeds", input: sheet)
+      == refusal("line 3: speed must be above 0 and at most 1, such as 0.75, 75% or 3/4")
+  })
+}
+
+test "with --speeds, a slow station sets the output" with scenarios {
+  sheet = "station,stop,restart,speed\nCutting,0,1,1\nSanding,0,1,4/6\nFinishing,0,1,1\n"
+  with_tool(() => {
+    outcome = run_command("- --room 1 --speeds", input: sheet)
+    expect outcome.stdout.contains("\nOutput: 0.666667 carts a period\n") and outcome.stderr == ""
+  })
+}

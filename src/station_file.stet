@@ -5,7 +5,8 @@ import ./fraction { Fraction }
 import ./line { Chance, Station }
 import ./notation
 
-data Row { station: Text, stop: Text, restart: Text }
+// `speed` is none if speeds weren't asked for.
+data Row { station: Text, stop: Text, restart: Text, speed: Text? }
 
 pub type Problem =
   | missing_column(Text)
@@ -19,6 +20,7 @@ pub table Mistake | message: Str {
   bad_stop        | "stop must be a chance from 0 to 1, such as 0.05, 5% or 1/20"
   bad_restart     | "restart must be a chance from 0 to 1, such as 0.25, 25% or 1/4"
   never_restarts  | "restart must be above 0, or one stop would halt the line for good"
+  bad_speed       | "speed must be above 0 and at most 1, such as 0.75, 75% or 3/4"
 }
 
 pub Problem is Shown {
@@ -32,7 +34,8 @@ pub Problem is Shown {
   }
 }
 
-pub fn parse(text: Str) -> List<Station> {
+// Without `reads_speeds`, every station does one cart a period.
+pub fn parse(text: Str, reads_speeds: Bool = false) -> List<Station> {
   claim if succeeds { 3 <= result.size <= 4 }
 
   // csv.named_reader would refuse a repeated heading, even among the columns that are ignored.
@@ -42,6 +45,7 @@ pub fn parse(text: Str) -> List<Station> {
   name_at = find_column(headings, "station")
   stop_at = find_column(headings, "stop")
   restart_at = find_column(headings, "restart")
+  speed_at: Size? = if reads_speeds { find_column(headings, "speed") } else { none }
 
   var stations = List<Station>(), names = Set<Text>()
   while reader.next() {
@@ -51,7 +55,13 @@ pub fn parse(text: Str) -> List<Station> {
       fail csv.ParseError { line: reader.line, kind: :wrong_cell_count }
     }
 
-    row = Row { station: cells[name_at], stop: cells[stop_at], restart: cells[restart_at] }
+    row = Row {
+      station: cells[name_at],
+      stop: cells[stop_at],
+      restart: cells[restart_at],
+      speed: speed_at.map(at => cells[at]),
+    }
+
     station = row.to_station() catch mistake { fail Problem.bad_row(reader.line, mistake) }
     if not names.add(unicode.name_key(station.name)) {
       fail Problem.bad_row(reader.line, :repeated_name)
@@ -64,17 +74,19 @@ pub fn parse(text: Str) -> List<Station> {
   stations
 }
 
+pub fn has_speed_column(text: Str) -> Bool { has_column(text, separator_of(text), "speed") }
+
 // A file that has no station column either way is read with commas, to say what's wrong with it.
 fn separator_of(text: Str) -> csv.Separator {
-  if not has_station_column(text, ',') and has_station_column(text, ';') { ';' } else { ',' }
+  if not has_column(text, ',', "station") and has_column(text, ';', "station") { ';' } else { ',' }
 }
 
-fn has_station_column(text: Str, separator: csv.Separator) -> Bool {
+fn has_column(text: Str, separator: csv.Separator, name: Str) -> Bool {
   var reader = csv.reader(text, separator)
 
   // With the wrong separator, a quoted heading can make the row unreadable.
   has_row = reader.next() catch csv.ParseError(_) { false }
-  has_row and reader.row.any(heading => column_name(heading) == "station")
+  has_row and reader.row.any(heading => column_name(heading) == name)
 }
 
 fn column_name(heading: Str) -> Text { unicode.trim(heading).lower_ascii() }
@@ -96,7 +108,18 @@ fn Row.to_station(self) -> Station {
   stop = parse_chance(@stop) else fail Mistake.bad_stop
   restart = parse_chance(@restart) else fail Mistake.bad_restart
   if restart.is_zero() { fail Mistake.never_restarts }
-  Station { name, stop, restart, speed: Fraction(1, 1) }
+  speed: Chance = if @speed is some(cell) { parse_speed(cell) } else { Fraction(1, 1) }
+  Station { name, stop, restart, speed }
+}
+
+fn parse_speed(text: Str) -> Chance {
+  // Just the chances above 0 are speeds.
+  claim succeeds == (parse_chance(text) is some(chance) and not chance.is_zero())
+  claim if succeeds { parse_chance(text) == result }
+
+  speed = parse_chance(text) else fail Mistake.bad_speed
+  if speed.is_zero() { fail Mistake.bad_speed }
+  speed
 }
 
 pub fn parse_chance(text: Str) -> Chance? {

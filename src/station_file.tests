@@ -170,3 +170,43 @@ test "a decimal comma isn't taken for two chances" {
 test "a row that lacks a cell is refused" {
   expect parse("{first_two}c,0") fails csv.ParseError { line: 4, kind: :wrong_cell_count }
 }
+
+fn speeds_in(text: Str, reads_speeds: Bool = true) -> Text {
+  parse(text, reads_speeds).map(station => station.speed.exact()).join(" ")
+}
+
+test "speeds are read like chances, from wherever their column is" (
+  others: List<OtherColumn>,
+  seed: u64,
+) {
+  column: List<Text> = [each("speed", " SPEED", "Speed\u{a0}"), " 4/6", "7,5E-1", "100%"]
+  text = sheet(needed_columns() + [column], others, each(',', ';'), seed)
+  expect speeds_in(text) == "2/3 3/4 1"
+  expect described(parse(text, reads_speeds: true)) == "A 1/50 1/4; B 1/20 1/5; C 0 1"
+  expect has_speed_column(text)
+}
+
+test "unless speeds are asked for, their columns are ignored and every speed is 1" {
+  text = "station,stop,restart,speed,speed\nA,0,1,quick,0\nB,0,1,1/2,1/2\nC,0,1,,2"
+  expect speeds_in(text, reads_speeds: false) == "1 1 1"
+  expect has_speed_column(text)
+}
+
+test "only a heading makes a speed column" {
+  expect not has_speed_column(
+    each("station,stop,restart,speeds", "station,a;speed", "station\nspeed")
+  )
+}
+
+test "the speed column is needed once, and a plain heading wins" {
+  rows = "\nA,0,1,1/2,1/3\nB,0,1,1,1\nC,0,1,1,1"
+  expect speeds_in("station,stop,restart,a,b{rows}") fails Problem.missing_column("speed")
+  expect speeds_in("station,stop,restart,speed,Speed{rows}") fails Problem.repeated_column("speed")
+  expect speeds_in("station,stop,restart,speed\u{a0},speed{rows}") == "1/3 1 1"
+}
+
+test "a bad or empty speed is reported with its line" {
+  speed = each("", " ", "0", "0%", "0/3", "0E-999", "1.01", "6/4", "-0.5", "quick", "1/0")
+  text = "station,stop,restart,speed\nA,0,1,1\n,,,\nB,0,1,{speed}\nC,0,1,1"
+  expect speeds_in(text) fails Problem.bad_row(4, :bad_speed)
+}

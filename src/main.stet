@@ -6,8 +6,8 @@ import error
 import io
 import system
 import ./effort
+import ./improvement
 import ./placement
-import ./repair
 import ./report { Findings }
 import ./station_file
 
@@ -51,8 +51,8 @@ fn main() -> u8 {
   }
 
   survey = placement.survey(stations, options.room)
-  advice = repair.advise(stations, survey.recommended, cut)
-  findings = Findings { stations, room: options.room, cut, survey, advice }
+  repairs = improvement.advise(:repair, stations, survey.recommended, cut)
+  findings = Findings { stations, room: options.room, survey, repairs }
 
   var text = findings.rounded()
   if options.exact { text.add("\n{findings.exact()}") }

@@ -2,23 +2,23 @@
 import printf
 import unicode { Align }
 import ./fraction { Fraction }
-import ./line { Activity, Chance, Station }
+import ./improvement { Advice, Trial }
+import ./line { Activity, Station }
 import ./performance { Performance }
 import ./placement { Survey }
-import ./repair { Advice }
 
 const output_places = 6
 
-pub data Findings {
-  stations: List<Station>,
-  room: Size,
-  cut: Chance,
-  survey: Survey,
-  advice: Advice,
-}
+pub data Findings { stations: List<Station>, room: Size, survey: Survey, repairs: Advice }
 
 pub fn Findings.rounded(self) -> Text {
-  sections = [@recommendation(), @station_shares(), @repairs(), @placements(), @smaller_rooms()]
+  sections = [
+    @recommendation(),
+    @station_shares(),
+    @trials(@repairs),
+    @placements(),
+    @smaller_rooms(),
+  ]
   sections.join("\n")
 }
 
@@ -33,13 +33,17 @@ fn Findings.recommendation(self) -> Text {
     text.add("Left unused: {spaces_in_words(unused)}, which would add no output\n")
   }
 
-  repair = if @advice.best_station is some(at) {
-    "{@name(at)}, {@gain(at)} carts a period"
+  text + @best_improvement(@repairs)
+}
+
+fn Findings.best_improvement(self, advice: Advice) -> Text {
+  best = if advice.best_station is some(at) {
+    "{@name(at)}, {@gain(advice.trials[at])} carts a period"
   } else {
     "none adds output"
   }
 
-  text + "Best repair improvement: {repair}\n"
+  "Best {advice.kind.name} improvement: {best}\n"
 }
 
 fn Findings.station_shares(self) -> Text {
@@ -55,22 +59,21 @@ fn Findings.station_shares(self) -> Text {
   )
 }
 
-fn Findings.repairs(self) -> Text {
+fn Findings.trials(self, advice: Advice) -> Text {
   var rows = List<List<Text>>()
-  for at, trial in @advice.trials {
+  for at, trial in advice.trials {
     output = trial.output.decimal(output_places)
-    rows.push([
-      @name(at),
-      @stations[at].restart.percent(),
-      trial.restart.percent(),
-      output,
-      @gain(at),
-    ])
+    rows.push([@name(at), trial.rate.percent(), trial.improved.percent(), output, @gain(trial)])
+  }
+
+  (jobs, rate_heading) = match advice.kind {
+    :repair => ("repairs", "Restart")
+    :speed => ("carts", "Speed")
   }
 
   section(
-    "If one station's repairs took {@cut.percent()} less time, with the best placement",
-    ["Station", "Restart", "Improved", "Output", "Gain"],
+    "If one station's {jobs} took {advice.cut.percent()} less time, with the best placement",
+    ["Station", rate_heading, "Improved", "Output", "Gain"],
     rows,
   )
 }
@@ -118,7 +121,7 @@ fn section(title: Str, take headings: List<Text>, rows: [List<Text>]) -> Text {
 pub fn Findings.exact(self) -> Text {
   best = @survey.recommended
   var text = "Exact fractions\nOutput = {best.output().exact()}\n"
-  for at, trial in @advice.trials {
+  for at, trial in @repairs.trials {
     for activity in Activity.all {
       text.add("{@name(at)} {activity.name} = {best.share(at, activity).exact()}\n")
     }
@@ -139,9 +142,7 @@ fn Findings.name(self, station: Size) -> Text {
   printf.replace_control_chars(@stations[station].name)
 }
 
-fn Findings.gain(self, station: Size) -> Text {
-  change(@survey.recommended.output(), @advice.trials[station].output)
-}
+fn Findings.gain(self, trial: Trial) -> Text { change(@survey.recommended.output(), trial.output) }
 
 fn change(before: Fraction, after: Fraction) -> Text {
   if after.minus(before) is some(gain) { return "+{gain.decimal(output_places)}" }

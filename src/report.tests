@@ -1,5 +1,5 @@
+import ./improvement
 import ./placement
-import ./repair
 import ./samples { DrawnLine, number }
 
 type SmallRoom = Size where it <= 3
@@ -12,8 +12,8 @@ test "placements are ranked best first, with ties furthest downstream first" (
   stations = drawn.stations()
   cut = number("0")
   survey = placement.survey(stations, room)
-  advice = repair.advise(stations, survey.recommended, cut)
-  ranked = Findings { stations, room, cut, survey, advice }.ranked()
+  repairs = improvement.advise(:repair, stations, survey.recommended, cut)
+  ranked = Findings { stations, room, survey, repairs }.ranked()
   expect ranked[0] == survey.best_by_total[room]
   for at in 1..ranked.size {
     order = ranked[at - 1].output().compare(ranked[at].output())

@@ -119,6 +119,13 @@ pub fn Fraction.divided_by(self, divisor: Fraction) -> Fraction {
   @times(Fraction { numerator: divisor.denominator, denominator: divisor.numerator })
 }
 
+pub fn Fraction.plus(self, other: Fraction) -> Fraction {
+  Fraction {
+    numerator: @numerator.mul(other.denominator).add(other.numerator.mul(@denominator)),
+    denominator: @denominator.mul(other.denominator),
+  }
+}
+
 // Returns none if `other` is larger.
 pub fn Fraction.minus(self, other: Fraction) -> Fraction? {
   claim (result is not none) == other.is_at_most(self)

@@ -5,6 +5,7 @@ import cli
 import error
 import io
 import system
+import ./bottleneck
 import ./effort
 import ./improvement
 import ./placement
@@ -52,7 +53,8 @@ fn main() -> u8 {
 
   survey = placement.survey(stations, options.room)
   repairs = improvement.advise(:repair, stations, survey.recommended, cut)
-  findings = Findings { stations, room: options.room, survey, repairs }
+  var findings = Findings { stations, room: options.room, survey, repairs }
+  if options.speeds { findings.bottleneck = bottleneck.find(stations) }
 
   var text = findings.rounded()
   if options.exact { text.add("\n{findings.exact()}") }

@@ -492,10 +492,12 @@ test "with --speeds, a missing column or a bad speed exits with 1" with scenario
   })
 }
 
-test "with --speeds, a slow station sets the output" with scenarios {
+test "with --speeds, a slow station sets the output and is the bottleneck" with scenarios {
   sheet = "station,stop,restart,speed\nCutting,0,1,1\nSanding,0,1,4/6\nFinishing,0,1,1\n"
   with_tool(() => {
-    outcome = run_command("- --room 1 --speeds", input: sheet)
+    outcome = run_command("- --room 1 --speeds --exact", input: sheet)
     expect outcome.stdout.contains("\nOutput: 0.666667 carts a period\n") and outcome.stderr == ""
+    expect outcome.stdout.contains("\nBottleneck: Sanding, 0.666667 carts a period on its own\n\n")
+    expect outcome.stdout.contains("\nOutput = 2/3\nBottleneck output = 2/3\n")
   })
 }

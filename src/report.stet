@@ -1,6 +1,7 @@
 // Writes the findings for the planner.
 import printf
 import unicode { Align }
+import ./bottleneck { Bottleneck }
 import ./fraction { Fraction }
 import ./improvement { Advice, Trial }
 import ./line { Activity, Station }
@@ -9,7 +10,13 @@ import ./placement { Survey }
 
 const output_places = 6
 
-pub data Findings { stations: List<Station>, room: Size, survey: Survey, repairs: Advice }
+pub data Findings {
+  stations: List<Station>,
+  room: Size,
+  survey: Survey,
+  repairs: Advice,
+  bottleneck: Bottleneck? = none,
+}
 
 pub fn Findings.rounded(self) -> Text {
   sections = [
@@ -33,7 +40,13 @@ fn Findings.recommendation(self) -> Text {
     text.add("Left unused: {spaces_in_words(unused)}, which would add no output\n")
   }
 
-  text + @best_improvement(@repairs)
+  text.add(@best_improvement(@repairs))
+  if @bottleneck is some(lowest) {
+    output = lowest.output.decimal(output_places)
+    text.add("Bottleneck: {@name(lowest.station)}, {output} carts a period on its own\n")
+  }
+
+  text
 }
 
 fn Findings.best_improvement(self, advice: Advice) -> Text {
@@ -121,6 +134,7 @@ fn section(title: Str, take headings: List<Text>, rows: [List<Text>]) -> Text {
 pub fn Findings.exact(self) -> Text {
   best = @survey.recommended
   var text = "Exact fractions\nOutput = {best.output().exact()}\n"
+  if @bottleneck is some(lowest) { text.add("Bottleneck output = {lowest.output.exact()}\n") }
   for at, trial in @repairs.trials {
     for activity in Activity.all {
       text.add("{@name(at)} {activity.name} = {best.share(at, activity).exact()}\n")

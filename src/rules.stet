@@ -1,6 +1,7 @@
 // The line as README.md describes it, for claims to refer to. None of this runs, and it mustn't
 // call the code that it judges.
 import big { Nat }
+import ./fraction { Fraction }
 import ./line { Activity, Condition, State, Station }
 
 pub spec fn condition(state: State, station: Int) -> Condition {
@@ -170,4 +171,14 @@ pub spec fn time_spent(
 pub spec fn carts_through(station: Int, states: [State], periods: [Nat], spaces: [Size]) -> Int {
   range_list(0, min(states.size, periods.size))
     .sum(at => periods[at].value() * carts_done(states[at], spaces, station))
+}
+
+// A station's output on its own is speed × restart / (restart + stop). This has the sign of that
+// less `output`.
+pub spec fn lead_over(output: Fraction, station: Station) -> Int {
+  // The two chances are put over the same denominator, which cancels.
+  restart = station.restart.numerator.value() * station.stop.denominator.value()
+  stop = station.stop.numerator.value() * station.restart.denominator.value()
+  station.speed.numerator.value() * restart * output.denominator.value()
+    - output.numerator.value() * station.speed.denominator.value() * (restart + stop)
 }

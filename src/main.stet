@@ -1,6 +1,7 @@
 // carts FILE --room N
 //
-// Reads a line's stations, and prints where its cart space and its repairs would do the most good.
+// Reads a line's stations, and prints where cart space, quicker repairs and quicker work would do
+// the most good.
 import cli
 import error
 import io
@@ -8,6 +9,7 @@ import system
 import ./bottleneck
 import ./effort
 import ./improvement
+import ./line { Chance }
 import ./placement
 import ./report { Findings }
 import ./station_file
@@ -16,13 +18,21 @@ import ./station_file
 // and restart, or - for standard input.
 data Options {
   file: cli.FileOrDash,
-  room: Size,                // how many carts can wait, in all
+  room: Size,  // how many carts can wait, in all
   repair_cut: Text = "10%",  // how much of a station's repair time an improvement would save
-  speeds: Bool,              // read each station's carts a period from the column speed
-  exact: Bool,               // also print the results as fractions
+  speeds: Bool,  // read each station's carts a period from the column speed
+  speed_cut: Text?,  // how much of a station's time for a cart quicker work would save, or else 10%
+  exact: Bool,  // also print the results as fractions
+} where speeds or speed_cut is none, "--speed-cut needs --speeds"
+
+Options is cli.Cli {
+  file as "FILE", repair_cut as "--repair-cut SHARE", speed_cut as "--speed-cut SHARE"
 }
 
-Options is cli.Cli { file as "FILE", repair_cut as "--repair-cut SHARE" }
+fn read_cut(option: LogLine, text: Str) -> Chance {
+  station_file.parse_chance(text)
+    else fail cli.invalid("carts", "{option} must be from 0 to 1, such as 0.1, 10% or 1/10")
+}
 
 fn read_text(file: cli.FileOrDash) -> Text {
   var reader = io.reader_or_stdin(file.path())
@@ -35,9 +45,8 @@ fn complain(exit_code: u8, message: Str) -> u8 {
 
 fn main() -> u8 {
   options = cli.read<Options>("carts") catch e { return cli.report(e) }
-  cut = station_file.parse_chance(options.repair_cut) else return cli.report(
-    cli.invalid("carts", "--repair-cut must be from 0 to 1, such as 0.1, 10% or 1/10")
-  )
+  repair_cut = read_cut("--repair-cut", options.repair_cut) catch e { return cli.report(e) }
+  speed_cut = read_cut("--speed-cut", options.speed_cut else "10%") catch e { return cli.report(e) }
 
   sheet = read_text(options.file) catch e { return complain(1, "{e}") }
   stations = station_file.parse(sheet, options.speeds) catch e { return complain(1, "{e}") }
@@ -45,16 +54,19 @@ fn main() -> u8 {
     Log.line("carts: the speed column is ignored; --speeds would use it")
   }
 
-  if effort.may_be_slow(stations, options.room, cut) {
+  if effort.may_be_slow(stations, options.room, repair_cut) {
     Log.line(
       "carts: this may take a long time to solve exactly; less room or fewer digits is quicker"
     )
   }
 
   survey = placement.survey(stations, options.room)
-  repairs = improvement.advise(:repair, stations, survey.recommended, cut)
+  repairs = improvement.advise(:repair, stations, survey.recommended, repair_cut)
   var findings = Findings { stations, room: options.room, survey, repairs }
-  if options.speeds { findings.bottleneck = bottleneck.find(stations) }
+  if options.speeds {
+    findings.quicker_work = improvement.advise(:speed, stations, survey.recommended, speed_cut)
+    findings.bottleneck = bottleneck.find(stations)
+  }
 
   var text = findings.rounded()
   if options.exact { text.add("\n{findings.exact()}") }

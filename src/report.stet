@@ -15,17 +15,16 @@ pub data Findings {
   room: Size,
   survey: Survey,
   repairs: Advice,
+
+  // These are only reported if the planner gave speeds.
+  quicker_work: Advice? = none,
   bottleneck: Bottleneck? = none,
 }
 
 pub fn Findings.rounded(self) -> Text {
-  sections = [
-    @recommendation(),
-    @station_shares(),
-    @trials(@repairs),
-    @placements(),
-    @smaller_rooms(),
-  ]
+  var sections: List<Text> = [@recommendation(), @station_shares(), @trials(@repairs)]
+  if @quicker_work is some(advice) { sections.push(@trials(advice)) }
+  sections.append([@placements(), @smaller_rooms()])
   sections.join("\n")
 }
 
@@ -41,6 +40,7 @@ fn Findings.recommendation(self) -> Text {
   }
 
   text.add(@best_improvement(@repairs))
+  if @quicker_work is some(advice) { text.add(@best_improvement(advice)) }
   if @bottleneck is some(lowest) {
     output = lowest.output.decimal(output_places)
     text.add("Bottleneck: {@name(lowest.station)}, {output} carts a period on its own\n")
@@ -141,6 +141,9 @@ pub fn Findings.exact(self) -> Text {
     }
 
     text.add("Output with {@name(at)} improved = {trial.output.exact()}\n")
+    if @quicker_work is some(advice) {
+      text.add("Output with {@name(at)} faster = {advice.trials[at].output.exact()}\n")
+    }
   }
 
   for option in @ranked() + @survey.best_by_total[..@room] {

@@ -574,3 +574,305 @@ test "a bad speed cut, or one without --speeds, exits with 2" with scenarios {
     expect outcome.exit_code == 2 and outcome.stdout == "" and outcome.stderr.contains(message)
   })
 }
+
+test "a lone slow station's report, with its fractions" with scenarios {
+  sheet = """
+    station,stop,restart,speed
+    Cutting,0,1,1
+    Sanding,0,1,1/2
+    Finishing,0,1,1
+    """
+  expected = """
+    Best placement: Cutting [0] Sanding [0] Finishing
+    Output: 0.500000 carts a period
+    Left unused: 1 space, which would add no output
+    Best repair improvement: none adds output
+    Best speed improvement: Sanding, +0.055556 carts a period
+    Bottleneck: Sanding, 0.500000 carts a period on its own
+
+    Each station's time, with the best placement
+    Station    Working  Broken  Blocked  Starved
+    Cutting     50.00%   0.00%   50.00%    0.00%
+    Sanding    100.00%   0.00%    0.00%    0.00%
+    Finishing   50.00%   0.00%    0.00%   50.00%
+
+    If one station's repairs took 10.00% less time, with the best placement
+    Station    Restart  Improved    Output       Gain
+    Cutting    100.00%   100.00%  0.500000  +0.000000
+    Sanding    100.00%   100.00%  0.500000  +0.000000
+    Finishing  100.00%   100.00%  0.500000  +0.000000
+
+    If one station's carts took 10.00% less time, with the best placement
+    Station      Speed  Improved    Output       Gain
+    Cutting    100.00%   100.00%  0.500000  +0.000000
+    Sanding     50.00%    55.56%  0.555556  +0.055556
+    Finishing  100.00%   100.00%  0.500000  +0.000000
+
+    Every placement of 1 space, best first
+    Spaces    Output  Mean blocked  Mean starved
+    0+1     0.500000        16.67%        16.67%
+    1+0     0.500000        16.67%        16.67%
+
+    The best placement of each number of spaces, from none to 1
+    Spaces    Output  Mean blocked  Mean starved
+    0+0     0.500000        16.67%        16.67%
+    0+1     0.500000        16.67%        16.67%
+
+    Exact fractions
+    Output = 1/2
+    Bottleneck output = 1/2
+    Cutting working = 1/2
+    Cutting broken = 0
+    Cutting blocked = 1/2
+    Cutting starved = 0
+    Output with Cutting improved = 1/2
+    Output with Cutting faster = 1/2
+    Sanding working = 1
+    Sanding broken = 0
+    Sanding blocked = 0
+    Sanding starved = 0
+    Output with Sanding improved = 1/2
+    Output with Sanding faster = 5/9
+    Finishing working = 1/2
+    Finishing broken = 0
+    Finishing blocked = 0
+    Finishing starved = 1/2
+    Output with Finishing improved = 1/2
+    Output with Finishing faster = 1/2
+    0+1 output = 1/2
+    0+1 mean blocked = 1/6
+    0+1 mean starved = 1/6
+    1+0 output = 1/2
+    1+0 mean blocked = 1/6
+    1+0 mean starved = 1/6
+    0+0 output = 1/2
+    0+0 mean blocked = 1/6
+    0+0 mean starved = 1/6
+
+    """
+  with_tool(() => {
+    write_file("line.csv", sheet)
+    expect run_command("line.csv --room 1 --speeds --exact") == CommandResult { stdout: expected }
+  })
+}
+
+test "two equally slow stations, and a speed cut of a quarter" with scenarios {
+  sheet = """
+    station,stop,restart,speed
+    Cutting,0,1,1/2
+    Sanding,0,1,1
+    Finishing,0,1,1/2
+    """
+  expected = """
+    Best placement: Cutting [0] Sanding [0] Finishing
+    Output: 0.375000 carts a period
+    Best repair improvement: none adds output
+    Best speed improvement: Cutting, +0.059783 carts a period
+    Bottleneck: Cutting, 0.500000 carts a period on its own
+
+    Each station's time, with the best placement
+    Station    Working  Broken  Blocked  Starved
+    Cutting     75.00%   0.00%   25.00%    0.00%
+    Sanding     37.50%   0.00%   25.00%   37.50%
+    Finishing   75.00%   0.00%    0.00%   25.00%
+
+    If one station's repairs took 10.00% less time, with the best placement
+    Station    Restart  Improved    Output       Gain
+    Cutting    100.00%   100.00%  0.375000  +0.000000
+    Sanding    100.00%   100.00%  0.375000  +0.000000
+    Finishing  100.00%   100.00%  0.375000  +0.000000
+
+    If one station's carts took 25.00% less time, with the best placement
+    Station      Speed  Improved    Output       Gain
+    Cutting     50.00%    66.67%  0.434783  +0.059783
+    Sanding    100.00%   100.00%  0.375000  +0.000000
+    Finishing   50.00%    66.67%  0.434783  +0.059783
+
+    Every placement of 0 spaces, best first
+    Spaces    Output  Mean blocked  Mean starved
+    0+0     0.375000        16.67%        20.83%
+
+    The best placement of each number of spaces, from none to 0
+    Spaces    Output  Mean blocked  Mean starved
+    0+0     0.375000        16.67%        20.83%
+
+    Exact fractions
+    Output = 3/8
+    Bottleneck output = 1/2
+    Cutting working = 3/4
+    Cutting broken = 0
+    Cutting blocked = 1/4
+    Cutting starved = 0
+    Output with Cutting improved = 3/8
+    Output with Cutting faster = 10/23
+    Sanding working = 3/8
+    Sanding broken = 0
+    Sanding blocked = 1/4
+    Sanding starved = 3/8
+    Output with Sanding improved = 3/8
+    Output with Sanding faster = 3/8
+    Finishing working = 3/4
+    Finishing broken = 0
+    Finishing blocked = 0
+    Finishing starved = 1/4
+    Output with Finishing improved = 3/8
+    Output with Finishing faster = 10/23
+    0+0 output = 3/8
+    0+0 mean blocked = 1/6
+    0+0 mean starved = 5/24
+
+    """
+  with_tool(() => {
+    write_file("line.csv", sheet)
+    expect run_command("line.csv --room 0 --speeds --speed-cut 1/4 --exact")
+      == CommandResult { stdout: expected }
+  })
+}
+
+test "speeds in a sheet with semicolons, and both cuts" with scenarios {
+  sheet = "Speed\u{a0};station;stop;restart\r\n"
+    + "0,9;Cutting;0,02;0,25\r\n"
+    + ";;;\r\n"
+    + "80%;Sanding;0,05;0,4\r\n"
+    + "7,5E-1;Finishing;0,01;0,6\r\n"
+  expected = """
+    Best placement: Cutting [1] Sanding [2] Finishing
+    Output: 0.630355 carts a period
+    Best repair improvement: Sanding, +0.028981 carts a period
+    Best speed improvement: Sanding, +0.041215 carts a period
+    Bottleneck: Sanding, 0.711111 carts a period on its own
+
+    Each station's time, with the best placement
+    Station    Working  Broken  Blocked  Starved
+    Cutting     70.04%   5.60%   24.36%    0.00%
+    Sanding     78.79%   9.85%    6.02%    5.34%
+    Finishing   84.05%   1.40%    0.00%   14.55%
+
+    If one station's repairs took 50.00% less time, with the best placement
+    Station    Restart  Improved    Output       Gain
+    Cutting     25.00%    50.00%  0.645712  +0.015357
+    Sanding     40.00%    80.00%  0.659337  +0.028981
+    Finishing   60.00%   100.00%  0.633022  +0.002667
+
+    If one station's carts took 12.50% less time, with the best placement
+    Station     Speed  Improved    Output       Gain
+    Cutting    90.00%   100.00%  0.640105  +0.009749
+    Sanding    80.00%    91.43%  0.671570  +0.041215
+    Finishing  75.00%    85.71%  0.658457  +0.028102
+
+    Every placement of 3 spaces, best first
+    Spaces    Output  Mean blocked  Mean starved
+    1+2     0.630355        10.13%         6.63%
+    2+1     0.619562        11.79%         6.39%
+    0+3     0.617373         9.56%         8.91%
+    3+0     0.581100        15.61%         7.65%
+
+    The best placement of each number of spaces, from none to 3
+    Spaces    Output  Mean blocked  Mean starved
+    0+0     0.544340        16.32%        11.80%
+    0+1     0.588269        12.25%        10.06%
+    1+1     0.610917        11.95%         7.37%
+    1+2     0.630355        10.13%         6.63%
+
+    """
+  with_tool(() => {
+    write_file("line.csv", sheet)
+    expect run_command("line.csv --room 3 --speeds --speed-cut 12,5% --repair-cut 50%")
+      == CommandResult { stdout: expected }
+  })
+}
+
+test "with every speed 1, no quicker work adds output" with scenarios {
+  sheet = """
+    station,stop,restart,speed
+    Cutting,2%,25%,1
+    Sanding,5%,20%,100%
+    Finishing,3%,30%,4/4
+    """
+  expected = """
+    Best placement: Cutting [1] Sanding [1] Finishing
+    Output: 0.723254 carts a period
+    Best repair improvement: Sanding, +0.013120 carts a period
+    Best speed improvement: none adds output
+    Bottleneck: Sanding, 0.800000 carts a period on its own
+
+    Each station's time, with the best placement
+    Station    Working  Broken  Blocked  Starved
+    Cutting     72.33%   5.79%   21.89%    0.00%
+    Sanding     72.33%  18.08%    5.27%    4.32%
+    Finishing   72.33%   7.23%    0.00%   20.44%
+
+    If one station's repairs took 10.00% less time, with the best placement
+    Station    Restart  Improved    Output       Gain
+    Cutting     25.00%    27.78%  0.727208  +0.003954
+    Sanding     20.00%    22.22%  0.736375  +0.013120
+    Finishing   30.00%    33.33%  0.728197  +0.004943
+
+    If one station's carts took 10.00% less time, with the best placement
+    Station      Speed  Improved    Output       Gain
+    Cutting    100.00%   100.00%  0.723254  +0.000000
+    Sanding    100.00%   100.00%  0.723254  +0.000000
+    Finishing  100.00%   100.00%  0.723254  +0.000000
+
+    Every placement of 2 spaces, best first
+    Spaces    Output  Mean blocked  Mean starved
+    1+1     0.723254         9.05%         8.26%
+    0+2     0.723140         8.63%         8.69%
+    2+0     0.718537         9.76%         8.08%
+
+    The best placement of each number of spaces, from none to 2
+    Spaces    Output  Mean blocked  Mean starved
+    0+0     0.702800        10.27%         9.38%
+    0+1     0.714534         9.33%         8.98%
+    1+1     0.723254         9.05%         8.26%
+
+    """
+  with_tool(() => {
+    write_file("line.csv", sheet)
+    expect run_command("line.csv --room 2 --speeds") == CommandResult { stdout: expected }
+  })
+}
+
+data SavedSlowRow { stop: SavedChance, restart: SavedChance, speed: SavedChance }
+
+test "the report with speeds is the same however the sheet was saved" (
+  rows: [SavedSlowRow; 3],
+  cut: SavedChance,
+  has_semicolons: Bool,
+) with scenarios {
+  set_time_limit(120s)
+  var plain = "station,stop,restart,speed\n"
+  var writer = csv.Writer.for_programs(if has_semicolons { ';' } else { ',' })
+  writer.write_row(["Speed\u{a0}", "station", "stop", "restart"])
+  for at, SavedSlowRow { stop, restart, speed } in rows {
+    plain.add("{at},{stop.thousandths}/1000,{restart.thousandths}/1000,{speed.thousandths}/1000\n")
+    writer.write_row([speed.cell(), "{at}", stop.cell(), restart.cell()])
+  }
+
+  saved = writer.take_text()
+  command = "- --room 0 --speeds --exact --speed-cut"
+  with_tool(() => {
+    expected = run_command("{command} {cut.thousandths}/1000", input: plain)
+    expect expected.exit_code == 0
+    expect run_command("{command} {cut.cell()}", input: saved) == expected
+  })
+}
+
+test "with every speed 1, --speeds only adds to the report" (rows: [SavedSlowRow; 3])
+    with scenarios {
+  set_time_limit(120s)
+  var sheet = "station;stop;restart;speed\n"
+  for at, row in rows {
+    sheet.add("{at};{row.stop.cell()};{row.restart.cell()};{at + 1}/{at + 1}\n")
+  }
+
+  with_tool(() => {
+    outcome = run_command("- --room 2 --exact --speeds", input: sheet)
+    expect outcome.exit_code == 0
+    sections =
+      outcome.stdout.split_text("\n\n").filter(section => not section.contains("carts took"))
+    added = ["Best speed improvement: none", "Bottleneck", " faster = "]
+    kept = sections.join("\n\n").lines().filter(text => not added.any(mark => text.contains(mark)))
+    expect kept == run_command("- --room 2 --exact", input: sheet).stdout.lines()
+  })
+}

@@ -54,7 +54,13 @@ fn main() -> u8 {
     Log.line("carts: the speed column is ignored; --speeds would use it")
   }
 
-  if effort.may_be_slow(stations, options.room, repair_cut) {
+  may_be_slow = if options.speeds {
+    effort.may_be_slow_with_speeds(stations, options.room, repair_cut, speed_cut)
+  } else {
+    effort.may_be_slow(stations, options.room, repair_cut)
+  }
+
+  if may_be_slow {
     Log.line(
       "carts: this may take a long time to solve exactly; less room or fewer digits is quicker"
     )

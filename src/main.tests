@@ -876,3 +876,24 @@ test "with every speed 1, --speeds only adds to the report" (rows: [SavedSlowRow
     expect kept == run_command("- --room 2 --exact", input: sheet).stdout.lines()
   })
 }
+
+// Only the sander ever stops or is slow, which keeps this quick.
+test "with --speeds, a long speed or speed cut brings the warning" with scenarios {
+  set_time_limit(120s)
+  long = "0.{"7".repeat(1000)}"
+  (speed, cut, expected) = each(("0.7", "0.1", ""), (long, "0.1", warning), ("0.7", long, warning))
+  sheet = "station,stop,restart,speed\nA,0,1,1\nB,0.1,0.2,{speed}\nC,0,1,1\nD,0,1,1\n"
+  with_tool(() => {
+    outcome = run_command("- --room 4 --speeds --speed-cut {cut}", input: sheet)
+    expect outcome.exit_code == 0 and outcome.stderr == expected
+  })
+}
+
+test "a slow station brings the warning with less room" with scenarios {
+  (speed, expected) = each(("1", ""), ("0.77777", warning))
+  sheet = "station,stop,restart,speed\nA,0,1,1\nB,0.11111,0.22222,{speed}\nC,0,0.3,1\nD,0,1,1\n"
+  with_tool(() => {
+    outcome = run_command("- --room 9 --speeds", input: sheet)
+    expect outcome.exit_code == 0 and outcome.stderr == expected
+  })
+}

@@ -15,12 +15,17 @@ pub fn find(stations: [Station]) -> Bottleneck {
   claim every station in stations { rules.lead_over(result.output, station) >= 0 }
   claim every earlier in 0..result.station { rules.lead_over(result.output, stations[earlier]) > 0 }
 
-  times = stations.map(periods_a_cart)
-  station = fraction.find_greatest(times)
-  Bottleneck { station, output: Fraction(1, 1).divided_by(times[station]) }
+  outputs = stations.map(output_alone)
+  station = fraction.find_least(outputs)
+  Bottleneck { station, output: outputs[station] }
 }
 
-// How long a station on its own takes for a cart, on average and with its repairs.
-fn periods_a_cart(station: Station) -> Fraction {
-  station.restart.plus(station.stop).divided_by(station.speed.times(station.restart))
+fn output_alone(station: Station) -> Fraction {
+  claim result.numerator.value() == rules.carts_alone(station)
+  claim result.denominator.value() == rules.periods_alone(station)
+
+  // Over a common denominator, the two chances give the odds on being sound.
+  sound = station.restart.numerator.mul(station.stop.denominator)
+  broken = station.stop.numerator.mul(station.restart.denominator)
+  station.speed.times(Fraction { numerator: sound, denominator: sound.add(broken) })
 }

@@ -119,13 +119,6 @@ pub fn Fraction.divided_by(self, divisor: Fraction) -> Fraction {
   @times(Fraction { numerator: divisor.denominator, denominator: divisor.numerator })
 }
 
-pub fn Fraction.plus(self, other: Fraction) -> Fraction {
-  Fraction {
-    numerator: @numerator.mul(other.denominator).add(other.numerator.mul(@denominator)),
-    denominator: @denominator.mul(other.denominator),
-  }
-}
-
 // Returns none if `other` is larger.
 pub fn Fraction.minus(self, other: Fraction) -> Fraction? {
   claim (result is not none) == other.is_at_most(self)
@@ -202,4 +195,21 @@ pub fn find_greatest(values: [Fraction]) -> Size {
   }
 
   best
+}
+
+// Returns the position of the least value, or of the first if several tie.
+pub fn find_least(values: [Fraction]) -> Size {
+  require values.size > 0
+  claim result < values.size
+  claim every value in values { values[result].is_at_most(value) }
+  claim every earlier in 0..result { not values[earlier].is_at_most(values[result]) }
+
+  var least: Size = 0
+  for at, value in values {
+    invariant every seen in 0..at { values[least].is_at_most(values[seen]) }
+
+    if value.compare(values[least]) < 0 { least = at }
+  }
+
+  least
 }

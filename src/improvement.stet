@@ -9,7 +9,7 @@ import ./performance { Performance }
 pub type Kind = repair | speed
 
 // One station's rate before and after it's improved, and the line's output if only that one is.
-pub data Trial { rate: Chance, improved: Chance, output: Fraction }
+pub data Trial { rate: Chance, improved: Chance, output: Fraction } where not improved.is_zero()
 
 pub data Advice {
   kind: Kind,

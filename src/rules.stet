@@ -173,12 +173,23 @@ pub spec fn carts_through(station: Int, states: [State], periods: [Nat], spaces:
     .sum(at => periods[at].value() * carts_done(states[at], spaces, station))
 }
 
-// A station's output on its own is speed × restart / (restart + stop). This has the sign of that
-// less `output`.
+// A station's output on its own is speed × restart / (restart + stop). In whole numbers, that's
+// `carts_alone` in `periods_alone`.
+pub spec fn carts_alone(station: Station) -> Int {
+  Station { stop, restart, speed, .. } = station
+  speed.numerator.value() * (restart.numerator.value() * stop.denominator.value())
+}
+
+pub spec fn periods_alone(station: Station) -> Int {
+  Station { stop, restart, speed, .. } = station
+  speed.denominator.value() * (
+    restart.numerator.value() * stop.denominator.value()
+      + stop.numerator.value() * restart.denominator.value()
+  )
+}
+
+// This has the sign of the station's output on its own less `output`.
 pub spec fn lead_over(output: Fraction, station: Station) -> Int {
-  // The two chances are put over the same denominator, which cancels.
-  restart = station.restart.numerator.value() * station.stop.denominator.value()
-  stop = station.stop.numerator.value() * station.restart.denominator.value()
-  station.speed.numerator.value() * restart * output.denominator.value()
-    - output.numerator.value() * station.speed.denominator.value() * (restart + stop)
+  carts_alone(station) * output.denominator.value()
+    - output.numerator.value() * periods_alone(station)
 }

@@ -7,7 +7,7 @@ import big { Nat }
 import ./fraction { Fraction }
 import ./rules
 
-part proofs/line
+part proofs/line, proofs/own_chances
 
 pub type Chance = Fraction where it.numerator.compare(it.denominator) <= 0
 

@@ -2,10 +2,10 @@
 import big { Nat }
 import ./chain { Move }
 import ./fraction { Fraction }
-import ./line { Activity, Outcome, State, Station }
+import ./line { Activity, Condition, Outcome, State, Station }
 import ./rules
 
-part proofs/performance
+part proofs/performance, proofs/pace
 
 // The number of periods that one station spends on each activity, and the carts that it gets
 // through in them.
@@ -91,6 +91,19 @@ pub proof fn shares_keep_the_rules(solved: Performance, station: Size) {
   solved.tallies[station].carts.equals_by_value(solved.tallies[solved.spaces.size].carts)
 }
 
+// Every station's speed times its working share is exactly the line's output.
+pub proof fn speeds_give_the_output(stations: [Station], spaces: [Size], at: Size) {
+  require stations.size == spaces.size + 1, at < stations.size
+
+  claim if solve(stations, spaces) returns solved {
+    solved.share(at, :working).numerator.value() * stations[at].speed.numerator.value()
+        == solved.output().numerator.value() * stations[at].speed.denominator.value()
+      and solved.share(at, :working).denominator == solved.output().denominator
+  }
+
+  if solve(stations, spaces) returns solved { same_carts_downstream(solved, at, spaces.size) }
+}
+
 pub fn solve(stations: [Station], spaces: [Size]) -> Performance {
   require stations.size == spaces.size + 1
   claim result.spaces == spaces
@@ -103,6 +116,10 @@ pub fn solve(stations: [Station], spaces: [Size]) -> Performance {
         and rules.is_steady(states, periods, stations, spaces)
         and result.counts(states, periods)
     }
+  }
+
+  claim every at, tally in result.tallies {
+    rules.keeps_pace(stations[at], tally.working.value(), tally.broken.value(), tally.carts.value())
   }
 
   (states, moves) = explore(stations, spaces)
@@ -130,6 +147,12 @@ pub fn solve(stations: [Station], spaces: [Size]) -> Performance {
       == rules.carts_through(area + 1, states, run.periods, spaces)
   } by {
     flow_is_equal(area, states, spaces, moves, run)
+  }
+
+  prove every at, tally in tallies {
+    rules.keeps_pace(stations[at], tally.working.value(), tally.broken.value(), tally.carts.value())
+  } by {
+    station_keeps_pace(at, states, moves, run, stations, spaces)
   }
 
   Performance { spaces, periods: total(run.periods), tallies }

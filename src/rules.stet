@@ -173,6 +173,15 @@ pub spec fn carts_through(station: Int, states: [State], periods: [Nat], spaces:
     .sum(at => periods[at].value() * carts_done(states[at], spaces, station))
 }
 
+// Over these times, a station restarts as often as it stops, and its carts are its speed times its
+// working time.
+pub spec fn keeps_pace(station: Station, working: Int, broken: Int, carts: Int) -> Bool {
+  Station { stop, restart, speed, .. } = station
+  working * stop.numerator.value() * restart.denominator.value()
+      == broken * restart.numerator.value() * stop.denominator.value()
+    and working * speed.numerator.value() == carts * speed.denominator.value()
+}
+
 // A station's output on its own is speed × restart / (restart + stop). In whole numbers, that's
 // `carts_alone` in `periods_alone`.
 pub spec fn carts_alone(station: Station) -> Int {

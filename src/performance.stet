@@ -181,8 +181,10 @@ fn explore(stations: [Station], spaces: [Size]) -> (List<State>, List<Move>) {
   while from < found.states.size {
     invariant every state in found.states { line.fits(state.waiting, spaces) }
 
-    // The states before `from` have all their moves, and the rest have none yet.
+    // The states from `from` on have no moves yet.
     invariant every move in moves { move.from < from }
+
+    // Those before it have all of theirs.
     invariant every earlier in 0..from {
       has_its_moves(earlier, moves, found.states, stations, spaces)
     }

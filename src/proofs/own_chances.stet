@@ -52,9 +52,9 @@ pub proof fn has_own_chance(
 
   if outcomes.first() is some(first) {
     earlier_stations_cancel(state, first.state, 0, outcomes, stations, spaces, at, condition)
+
+    // With no station fixed yet, every outcome counts.
     prove weight_like(first.state, outcomes, 0) == total_weight(outcomes)
-    prove weight_like(first.state, those_with(condition, at, outcomes), 0)
-      == weight_with(condition, at, outcomes)
   }
 }
 

@@ -20,8 +20,10 @@ proof fn flow_is_equal(
   loss = states.map(state => rules.carts_done(state, spaces, area + 1))
   chain.gains_equal_losses(moves, run, states.map(state => state.waiting[area]), gain, loss)
 
-  // Both sides count the carts that a station gets through.
+  // The gains are the carts that the station before the area gets through.
   prove run.sum_below(states.size, gain) == rules.carts_through(area, states, run.periods, spaces)
+
+  // The losses are the next station's.
   prove run.sum_below(states.size, loss)
     == rules.carts_through(area + 1, states, run.periods, spaces)
 }

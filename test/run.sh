@@ -48,6 +48,23 @@ printf 'station;stop;restart\nCutting;0;1\nSanding;%s;%s\nFinishing;0;1\n' \
 expect_exit 0 "$PROGRAM" longest.csv --room 1 --exact --repair-cut "$longest"
 grep -qx 'Output = 1/2' out
 
+# This speed is as long, and a hair over a half.
+printf 'station;stop;restart;speed\nCutting;0;1;1\nSanding;%s;%s;%s\nFinishing;0;1;1\n' \
+  "$longest" "$longest" "0,5$(printf '%04998d' 1)" > longest.csv
+expect_exit 0 "$PROGRAM" longest.csv --room 1 --speeds --speed-cut "$longest"
+grep -qx 'Output: 0.250000 carts a period' out
+
+sed -e '1s/$/,speed/' -e '/Assembly/s|$|,4/6|' -e '/%$/s/$/,1/' chairs.csv > slow_assembly.csv
+expect_exit 0 "$PROGRAM" slow_assembly.csv --room 6 --speeds
+cat > expected <<'END'
+Best placement: Cutting [0] Sanding [5] Assembly [1] Finishing
+Output: 0.597958 carts a period
+Best repair improvement: Sanding, +0.006009 carts a period
+Best speed improvement: Assembly, +0.047908 carts a period
+Bottleneck: Assembly, 0.653595 carts a period on its own
+END
+head -n 5 out | diff expected -
+
 expect_exit 1 "$PROGRAM" missing.csv --room 1
 expect_text err 'no such file or folder'
 

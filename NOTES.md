@@ -1,10 +1,10 @@
 # Notes
 
 ## Open questions
-None.
+- **Should the quickest stations be able to show a gain from quicker work?** README.md makes the period the quickest station's time for a cart, as the ticket's example does, and no cart takes less than a period. So those stations always show +0, even if one is the bottleneck. A shorter period lets them gain, but also makes their work vary more, which changes the answer: with two-minute periods, the example gives 8.1 carts an hour and not 9.0, and another placement. README.md says so, and advises the longer period.
 
 ## Rules that must always hold
-These hold with `--speeds` and without it, when every speed is 1.
+These hold both with `--speeds` and without it. Without it, every speed is 1.
 
 1. In the long run, exactly as many carts pass through each station as through every other.
 2. No waiting area ever holds more carts than it has space for.

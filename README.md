@@ -1,6 +1,6 @@
 # Carts Between the Benches
 
-A command that solves a short furniture line's long-run output in exact fractions, when its stations stop at random. It tries every placement of the room for waiting carts, and reports the best one, the time that's lost to blocking and starving, and the repair improvement that's worth the most.
+A command that solves a short furniture line's long-run output in exact fractions, when its stations stop at random. It tries every placement of the room for waiting carts, and reports the best one, the time that's lost to blocking and starving, and the repair improvement that's worth the most. If the stations work at different speeds, it also names the bottleneck and the station where quicker work is worth the most.
 
 ## Running it
 
@@ -34,47 +34,101 @@ It goes on to compare each station's repair improvement, every placement of the 
 
 - `--exact` also prints the outputs and shares as fractions, which can run to thousands of digits.
 - `--repair-cut 25%` sets how much of a station's average repair time an improvement would save. It's 10% otherwise. No repair takes less than one period.
+- `--speeds` and `--speed-cut` are for slow stations, as below.
 - `-` in place of the file reads standard input.
 
 The file can be a spreadsheet's export in UTF-8, with commas or semicolons between its cells. The first row settles which, for the whole file: commas if they give a heading `station`, and otherwise semicolons. White space around a heading is ignored, no-break spaces included. Below the headings, a row whose cells are all empty or only white space is skipped.
 
-A chance or a repair cut may have a decimal comma, as in `0,05` or `2,5%`. In a file with commas between its cells, such a cell has to be quoted. **Neither mark ever separates thousands,** so `1.000` and `1,000` are both one. A number with two marks is refused, and so is a fraction with any, such as `1/1.000`. The report always has decimal points.
+A chance, a speed or a cut may have a decimal comma, as in `0,05` or `2,5%`. In a file with commas between its cells, such a cell has to be quoted. **Neither mark ever separates thousands,** so `1.000` and `1,000` are both one. A number with two marks is refused, and so is a fraction with any, such as `1/1.000`. The report always has decimal points.
 
 A whole or decimal number may also have an exponent of one to three digits, before any `%`, as in `1E-05`, `2,5e-1` or `5E+00%`. Its value is exact. A longer exponent is refused, and so is one in a fraction.
 
 It exits with 1 if the stations can't be read, 2 for a wrong command line, and 3 if the report can't be written. A closed pipe, as with `| head`, ends it quietly with 141.
 
-The room has no limit, but the time grows steeply with it, and with the digits in the chances. On four cores, the example takes half a second for 6 carts, 15 seconds for 10, and about a minute and 130 MB for 12. Its first three stations take 6 seconds for 20. With 15 digits in each chance, as a spreadsheet may export them, a run takes about 25 times as long. If it may take more than about ten seconds, the command first says so on standard error.
+## Slow stations
+
+Every station does one cart a period unless you give `--speeds`. The file then needs a column `speed`: the carts that the station does in an average period if nothing holds it up. It's written like a chance, above 0 and at most 1. Without `--speeds` that column is ignored, and a line on standard error says so. This is examples/slow_assembly.csv:
+
+    station,stop,restart,speed
+    Cutting,2%,25%,1
+    Sanding,5%,20%,1
+    Assembly,1%,50%,4/6
+    Finishing,3%,30%,1
+
+`tmp/carts examples/slow_assembly.csv --room 6 --speeds` begins:
+
+    Best placement: Cutting [0] Sanding [5] Assembly [1] Finishing
+    Output: 0.597958 carts a period
+    Best repair improvement: Sanding, +0.006009 carts a period
+    Best speed improvement: Assembly, +0.047908 carts a period
+    Bottleneck: Assembly, 0.653595 carts a period on its own
+
+The bottleneck is the station whose output on its own, speed × restart / (restart + stop), is lowest. No amount of room lifts the line above that.
+
+The report also compares quicker work at each station, with the best placement kept. `--speed-cut 25%` sets how much of a station's average time for a cart that would save. It's 10% otherwise. No cart takes less than one period, so a station whose speed is 1 shows no gain.
+
+### From minutes a cart
+
+1. Make the period the quickest station's minutes a cart. If Assembly needs six minutes and the others four, it's four minutes.
+2. Each speed is the period over that station's minutes a cart: `4/6` for Assembly, and `1` for the others. A fraction is exact, and quicker to solve than `0.666666666666667`.
+3. Give the chances for that same period. `stop` is the period over the average minutes of work between stops, and `restart` is the period over the average minutes of a repair. Assembly's 400 and 8 minutes give 1% and 50%. If a repair or the time between stops is shorter than the period, make that the period.
+4. For carts an hour, multiply the output by 60 over the period. Here that's 0.598 × 15, or about 9.
+
+Don't make the period shorter than it has to be. A station at speed 1 takes the same time for every cart, and the lower its speed, the more that time varies. So with periods of two minutes, the same line gives about 8.1 carts an hour, with its spaces at 1+3+2, and takes far longer to solve.
+
+## How long it takes
+
+The room has no limit, but the time grows steeply with it, and with the digits in the numbers. Each slow station makes it about 2.5 times as long again. These were measured on four cores, with the example's chances:
+
+| Stations | Slow ones | Room | Time | Memory |
+|-|-|-|-|-|
+| 4 | none | 6 | 0.2 s | 20 MB |
+| 4 | none | 10 | 6 s | 70 MB |
+| 4 | none | 12 | 27 s | 120 MB |
+| 4 | Assembly | 6 | 0.5 s | 30 MB |
+| 4 | Assembly | 10 | 14 s | 110 MB |
+| 4 | Assembly | 12 | 67 s | 210 MB |
+| 4 | all | 4 | 3 s | 80 MB |
+| 4 | all | 6 | 37 s | 210 MB |
+| 4 | all | 7 | 85 s | 300 MB |
+| 3 | all | 12 | 3.5 s | 60 MB |
+| 3 | all | 20 | 58 s | 180 MB |
+
+With 15 digits in each number, as a spreadsheet may export them, a run takes about 25 times as long. If it may take more than about ten seconds, the command first says so on standard error.
 
 ## How a period goes
 
-The line starts empty, with no station broken. In each period, every station is the first of these that applies:
+A station that isn't broken is either *ready* or *busy*. The line starts empty, with every station ready. In each period, every station is the first of these that applies:
 
 - **broken**
-- **starved**: no cart is waiting for it, and the station before it is broken or starved
-- **blocked**: the waiting area after it is full, and the station after it is broken or blocked
-- **working**: it gets through one cart, and needs no space to hand it to a neighbor that's working too
+- **working**, if it's busy: it takes no cart and hands on none
+- **starved**: no cart is waiting for it, and the station before it is broken, busy or starved
+- **blocked**: the waiting area after it is full, and the station after it is broken, busy or blocked
+- **working**: it gets through one cart, and needs no space to hand it to a neighbor that's getting through one too
 
-The first station is never starved, and the last is never blocked. At the end of the period, each station that worked may stop, and each broken one may restart, all independently.
+The first station is never starved, and the last is never blocked. At the end of the period, each station that worked, busy or not, may stop, and each broken one may restart. Each that worked and didn't stop, or has just restarted, is then ready with its speed as the chance, and otherwise busy. A starved or blocked station stays ready. All these chances are independent. At speed 1, a station is never busy.
 
 ## What's proved, checked and tested
 
 The proofs refer to src/rules.stet, which restates "How a period goes", and to src/notation.stet, which restates how a number is written. Neither shares code with the program. That they say the same as those words is for a reader to judge.
 
-**Proved,** for every text that's given as a chance or a repair cut: once the white space around it is dropped, it's read as exactly the number that's written, if that's a number from 0 to 1 within the limits above and in NOTES.md, and otherwise it's refused. Finding that text in the file is only tested.
+**Proved,** for every text that's given as a chance, a speed or a cut: once the white space around it is dropped, it's read as exactly the number that's written, if that's a number from 0 to 1 within the limits above and in NOTES.md, and otherwise it's refused. A speed of 0 is refused too. Finding that text in the file is only tested.
 
 **Proved,** for every line and every placement or room that's solved:
 
-- Each station's activity in a period is the one described above, and no station is idle unless one is broken.
-- Every way that a period can end gets exactly the chance that the stations' own chances give it, and those chances total one.
+- Each station's activity in a period is the one described above, and no station is idle unless one is broken or busy.
+- Every way that a period can end gets exactly the chance that the stations' own chances and speeds give it, and those chances total one.
 - No waiting area ever holds more carts than it has space for, or fewer than none.
-- A placement's figures come from a steady state of that line: a spread of time over states that the empty line can reach, which one more period leaves exactly as it was. All of that time is counted under the right heading. This rests on the balance check below.
+- A placement's figures come from a steady state of that line: a spread of time over states that the empty line can reach, which one more period leaves exactly as it was. All of that time is counted under the right heading, and so is every cart. This rests on the balance check below.
 - Each station's working, broken, blocked and starved shares total exactly one.
-- Long-run flow is exactly equal through every station. This rests on the balance check too.
+- Long-run flow is exactly equal through every station. This rests on the balance check too, as do the next two.
+- Each station's speed times its working share is exactly the line's output.
+- The output never exceeds the bottleneck's on its own.
+- The bottleneck's figure is exactly its output on its own, no station's is lower, and a tie goes upstream.
 - The recommended placement fits the room, and none that fits, even with room left over, has a higher output. Ties are settled as NOTES.md says.
 - The list of placements has each one that uses the whole room, once and with its own figures. The list of smaller rooms has the best placement of each number of spaces.
-- Each repair trial is the same line and placement with one station's average repair shortened by the cut, though not below one period, and never lengthened.
-- The advised repair adds output, no other station's trial adds more, and a tie goes upstream. If none is advised, no trial adds any.
+- Each trial is the same line and placement with one station's average time for a repair, or for a cart, shortened by the cut, though not below one period, and never lengthened.
+- For repairs and for quicker work alike, the advised improvement adds output, no other station's trial adds more, and a tie goes upstream. If none is advised, no trial adds any.
 - The mean time blocked or starved is the mean over the stations.
 - Rounding gives the nearest value, with a half going up. Scaling a figure to its decimals or to a percentage, and printing its digits, are only tested.
 
@@ -86,7 +140,8 @@ The proofs refer to src/rules.stet, which restates "How a period goes", and to s
 
 **Only tested:**
 
-- That the solver finishes, and that no valid line fails those checks. The tests solve every mix of certain, impossible and uncertain chances in a few small placements. They also compare the shares with a separate plain model's, for chances with denominators up to 510 and areas of up to 12 spaces.
+- That the solver finishes, and that no valid line fails those checks. The tests solve every mix of certain, impossible and uncertain chances in a few small placements, and for three stations, with every mix of slow and full speeds too. They also compare the shares and the output with a separate plain model's, for chances with denominators up to 510 and areas of up to 12 spaces, and for slow stations with less room.
 - Reading the file's separator, headings, rows and cells, reading the command line, passing what was read to the proved code, and the exit codes. Generated sheets are saved with either separator, empty rows and every notation, and have to give the same report.
+- That with every speed 1, `--speeds` only adds to the report.
 - The warning of a long wait, which is an estimate from timed runs.
-- Sorting the placements best first, reaching lowest terms, and writing each figure in its place in the report, with the right number of decimals and each repair's gain. Whole reports are compared with ones that were worked out by hand or by a separate program.
+- Sorting the placements best first, reaching lowest terms, and writing each figure in its place in the report, with the right number of decimals and each trial's gain. Whole reports are compared with ones that were worked out by hand or by a separate program.

@@ -78,7 +78,7 @@ Don't make the period shorter than it has to be. A station at speed 1 takes the 
 
 ## How long it takes
 
-The room has no limit, but the time grows steeply with it, and with the digits in the numbers. Each slow station makes it about 2.5 times as long again. These were measured on four cores, with the example's chances:
+The room has no limit, but the time grows steeply with it, and with the digits in the numbers. Each slow station makes it two to four times as long again. These were measured on four cores, with the example's chances. Where all are slow, the speeds are 0.9, 0.8, 4/6 and 0.75.
 
 | Stations | Slow ones | Room | Time | Memory |
 |-|-|-|-|-|

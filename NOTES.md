@@ -1,10 +1,10 @@
 # Notes
 
 ## Open questions
-- **Should the quickest stations be able to show a gain from quicker work?** README.md makes the period the quickest station's time for a cart, as the ticket's example does, and no cart takes less than a period. So those stations always show +0, even if one is the bottleneck. A shorter period lets them gain, but also makes their work vary more, which changes the answer: with two-minute periods, the example gives 8.1 carts an hour and not 9.0, and another placement. README.md says so, and advises the longer period.
+- **What if today's placement has more spaces than `--room`?** The ticket says to recommend today's placement when moving would add no output, but the recommended one has to fit the room (rule 4), and that rule is kept. So such a placement is accepted and solved, but never recommended. The report gives the best that fits, and the exact gain with its sign, which can be a loss such as `-0.012000`, or `+0.000000` for a tie. A line on standard error says why. Should it be refused instead, or should the room grow to hold it?
 
 ## Rules that must always hold
-These hold both with `--speeds` and without it. Without it, every speed is 1.
+These hold both with `--speeds` and without it. Without it, every speed is 1. They hold with `--today` too.
 
 1. In the long run, exactly as many carts pass through each station as through every other.
 2. No waiting area ever holds more carts than it has space for.
@@ -19,15 +19,19 @@ These hold both with `--speeds` and without it. Without it, every speed is 1.
 11. The line's output never exceeds the bottleneck's output on its own.
 12. No station's quicker work adds more output than the one that's named.
 13. If every speed is 1, `--speeds` only adds to the report, and changes none of its figures.
+14. Today's output is the line's exact output with today's spaces, and the gain from moving is the exact difference, rounded only to be printed.
+15. If today's placement fits the room, another is recommended only if it has a higher output, by however little.
+16. Without `--today`, every report is as it was before that option, and takes no longer.
 
 ## Other rules
 - A period goes as README.md says.
-- A repair improvement is a share off one station's average repair time, with the recommended placement kept. A speed improvement is a share off its average time for a cart, in the same way. Neither time goes below one period.
+- A repair improvement is a share off one station's average repair time, with the recommended placement kept. A speed improvement is a share off its average time for a cart, in the same way. Neither time goes below one period, so a station at speed 1 shows no gain from quicker work, even if it's the bottleneck.
 - The bottleneck is the station whose output on its own, speed × restart / (restart + stop), is lowest. A tie goes upstream.
 - Without `--speeds`, any `speed` column is ignored, whatever it holds and however often it's repeated. Once the stations have been read, one line on standard error says that `--speeds` would use it.
 - About a dozen carts is room enough. Figures stay exact, however long that takes, and the room has no limit.
 - A station that has neither work to do nor room to put it counts as starved.
-- Among placements with exactly the same output, the one that uses the fewest spaces is recommended, and then the one that has them furthest downstream: the fewest in the first waiting area, and then in the second.
+- Among placements with exactly the same output, today's is recommended if it's one of them and fits the room. Otherwise it's the one that uses the fewest spaces, and then the one that has them furthest downstream: the fewest in the first waiting area, and then in the second. The two tables of placements take no notice of today's.
+- `--today` is whole numbers in the digits 0 to 9, joined by `+`, with one for each waiting area. Leading zeros are allowed, and the report drops them. Anything else exits with 2, and so does a number that's too large for `--room` to take (over 2^56).
 - If several stations' quicker repairs add exactly the same output, the one furthest upstream is named. If none adds any, none is named. The same goes for quicker work.
 - Every station needs a name of its own, ignoring case. The file has to have each of its three columns once, in any order, and with `--speeds` a fourth, `speed`. Other columns are ignored, whatever their headings, but every row needs a cell for each.
 - The first row alone settles what's between the cells. It's commas if reading that row with commas gives a heading `station`, and otherwise semicolons if reading it with those does. If neither does, the file is refused for what's wrong with it as a file of commas. Quoting works alike in both kinds, and the other mark is ordinary text.

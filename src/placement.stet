@@ -10,6 +10,11 @@ pub data Survey {
   whole_room: List<Performance>,     // every placement that uses all of the room
   best_by_total: List<Performance>,  // the best that uses no space, one space, and so on
   recommended: Performance,
+  today: Performance?,  // the placement that's on the floor now, if it was given
+}
+
+pub fn Survey.keeps_today(self) -> Bool {
+  @today is some(current) and current.spaces == @recommended.spaces
 }
 
 // Of two placements with the same output, the one with fewer spaces wins. After that it's the one
@@ -32,8 +37,10 @@ pub spec fn is_listed_in_order(options: [Performance]) -> Bool {
   }
 }
 
-pub fn survey(stations: [Station], room: Size) -> Survey {
+// `today` may have more spaces than the room. It's then solved, but never recommended.
+pub fn survey(stations: [Station], room: Size, today: List<Size>? = none) -> Survey {
   require stations.size >= 2
+  require if today is some(spaces) { spaces.size == stations.size - 1 }
 
   // The recommended placement fits, and its figures are its own.
   claim result.recommended.spaces.sum() <= room
@@ -46,11 +53,22 @@ pub fn survey(stations: [Station], room: Size) -> Survey {
     }
   }
 
-  // It also wins every tie.
+  // Unless it's today's placement, it also wins every tie.
   claim every spaces: List<Size> {
     if spaces.size == stations.size - 1 and spaces.sum() <= room {
-      outranks(result.recommended, performance.solve(stations, spaces))
+      today == result.recommended.spaces
+        or outranks(result.recommended, performance.solve(stations, spaces))
     }
+  }
+
+  // Today's figures are its own, and it's called kept just when it's the one that's recommended.
+  claim (result.today is none) == (today is none)
+  claim if today is some(spaces) { result.today == performance.solve(stations, spaces) }
+  claim result.keeps_today() == (today == result.recommended.spaces)
+
+  // Racks that fit the room are never moved for nothing.
+  claim if result.today is some(current) and current.spaces.sum() <= room {
+    result.recommended == current or not result.recommended.output().is_at_most(current.output())
   }
 
   // Each placement of the whole room is listed once, with its own figures, and nothing else is.
@@ -101,20 +119,30 @@ pub fn survey(stations: [Station], room: Size) -> Survey {
     best_by_total.push(best_of(whole_room))
   }
 
-  recommended = best_of(best_by_total)
+  winner = best_of(best_by_total)
   prove every spaces: List<Size> {
     if spaces.size == stations.size - 1 and spaces.sum() <= room {
       performance.solve(stations, spaces) returns _
-        and outranks(recommended, performance.solve(stations, spaces))
+        and outranks(winner, performance.solve(stations, spaces))
     }
   } by {
     // It outranks the best of each total, which outranks the rest of that total.
     if performance.solve(stations, spaces) returns other {
-      rank_is_transitive(recommended, best_by_total[spaces.sum()], other)
+      rank_is_transitive(winner, best_by_total[spaces.sum()], other)
     }
   }
 
-  Survey { whole_room, best_by_total, recommended }
+  var found = Survey { whole_room, best_by_total, recommended: winner, today: none }
+  if today is some(spaces) {
+    current = performance.solve(stations, spaces)
+    if spaces.sum() <= room and current.output().compare(winner.output()) >= 0 {
+      found.recommended = current
+    }
+
+    found.today = current
+  }
+
+  found
 }
 
 fn solve_all(stations: [Station], total: Size) -> List<Performance> {

@@ -51,3 +51,45 @@ test "nothing that fits beats the recommended placement" (drawn: DrawnLine, room
     expect performance.solve(stations, spaces).output().compare(best.output()) <= 0
   }
 }
+
+test "today's placement wins a tie with one that's further downstream, or has fewer spaces" {
+  equal = List.filled(3, station("1/10", "1/2"))
+  expect survey(equal, 3, today: [2, 1]).recommended.spaces == [2, 1]
+
+  lone_sander = [station("0", "1"), station("1/10", "1/2"), station("0", "1")]
+  expect survey(lone_sander, 3, today: [2, 0]).recommended.spaces == [2, 0]
+}
+
+test "a gain far too small to print is worth a move" {
+  usual = station("0.1", "1/2")
+  worse = station("0.100000000000000000000000000001", "1/2")
+  expect survey([worse, usual, usual], 1, today: [0, 1]).recommended.spaces == [1, 0]
+}
+
+test "today's placement isn't recommended if it doesn't fit, even if it's as good or better" {
+  equal = List.filled(3, station("1/10", "1/2"))
+  expect survey(equal, 3, today: [2, 2]).recommended.spaces == [1, 2]
+
+  lone_sander = [station("0", "1"), station("1/10", "1/2"), station("0", "1")]
+  expect survey(lone_sander, 3, today: [2, 2]).recommended.spaces == [0, 0]
+}
+
+type Space = Size where it <= 2
+
+test "today's placement is kept just when it fits and ties, and changes nothing else" (
+  drawn: DrawnLine,
+  room: SmallRoom,
+  areas: [Space; 3],
+) {
+  set_time_limit(120s)
+  stations = drawn.stations()
+  today = areas[..stations.size - 1].map(space => Size(space))
+  current = performance.solve(stations, today)
+  usual = survey(stations, room)
+  is_kept = today.sum() <= room and current.output().exact() == usual.recommended.output().exact()
+  recommended = if is_kept { current } else { usual.recommended }
+
+  found = survey(stations, room, today)
+  expect found == Survey { ..usual, recommended, today: current }
+  expect found.keeps_today() == is_kept and not usual.keeps_today()
+}

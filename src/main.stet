@@ -19,6 +19,7 @@ import ./station_file
 data Options {
   file: cli.FileOrDash,
   room: Size,  // how many carts can wait, in all
+  today: Text?,  // the spaces that each waiting area has today, such as 2+2+2
   repair_cut: Text = "10%",  // how much of a station's repair time an improvement would save
   speeds: Bool,  // read each station's carts a period from the column speed
   speed_cut: Text?,  // how much of a station's time for a cart quicker work would save, or else 10%
@@ -26,12 +27,20 @@ data Options {
 } where speeds or speed_cut is none, "--speed-cut needs --speeds"
 
 Options is cli.Cli {
-  file as "FILE", repair_cut as "--repair-cut SHARE", speed_cut as "--speed-cut SHARE"
+  file as "FILE",
+  today as "--today SPACES",
+  repair_cut as "--repair-cut SHARE",
+  speed_cut as "--speed-cut SHARE"
 }
 
 fn read_cut(option: LogLine, text: Str) -> Chance {
   station_file.parse_chance(text)
     else fail cli.invalid("carts", "{option} must be from 0 to 1, such as 0.1, 10% or 1/10")
+}
+
+fn read_today(written: Text?) -> List<Size>? {
+  placement.parse(try written)
+    else fail cli.invalid("carts", "--today must be whole numbers joined by +, such as 2+2+2")
 }
 
 fn read_text(file: cli.FileOrDash) -> Text {
@@ -47,9 +56,17 @@ fn main() -> u8 {
   options = cli.read<Options>("carts") catch e { return cli.report(e) }
   repair_cut = read_cut("--repair-cut", options.repair_cut) catch e { return cli.report(e) }
   speed_cut = read_cut("--speed-cut", options.speed_cut else "10%") catch e { return cli.report(e) }
+  today = read_today(options.today) catch e { return cli.report(e) }
 
   sheet = read_text(options.file) catch e { return complain(1, "{e}") }
   stations = station_file.parse(sheet, options.speeds) catch e { return complain(1, "{e}") }
+  area_count = stations.size - 1
+  if today is some(spaces) and spaces.size != area_count {
+    return cli.report(
+      cli.invalid("carts", "--today needs {area_count} numbers, one for each waiting area")
+    )
+  }
+
   if not options.speeds and station_file.has_speed_column(sheet) {
     Log.line("carts: the speed column is ignored; --speeds would use it")
   }
@@ -66,7 +83,7 @@ fn main() -> u8 {
     )
   }
 
-  survey = placement.survey(stations, options.room)
+  survey = placement.survey(stations, options.room, today)
   repairs = improvement.advise(:repair, stations, survey.recommended, repair_cut)
   var findings = Findings { stations, room: options.room, survey, repairs }
   if options.speeds {

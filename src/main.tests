@@ -897,3 +897,131 @@ test "a slow station brings the warning with less room" with scenarios {
     expect outcome.exit_code == 0 and outcome.stderr == expected
   })
 }
+
+// The two printed outputs differ by 0.001094, but the gain is rounded from the exact difference.
+test "--today adds today's output and the gain from moving" with scenarios {
+  sheet = """
+    station,stop,restart
+    Cutting,2%,25%
+    Sanding,5%,20%
+    Assembly,1%,50%
+    Finishing,3%,30%
+    """
+  expected = """
+    Best placement: Cutting [1] Sanding [2] Assembly [1] Finishing
+    Output: 0.733389 carts a period
+    Today's placement: 1+1+2, 0.732295 carts a period
+    Gain from moving: +0.001095 carts a period
+    Best repair improvement: Sanding, +0.013340 carts a period
+
+    Each station's time, with the best placement
+    Station    Working  Broken  Blocked  Starved
+    Cutting     73.34%   5.87%   20.79%    0.00%
+    Sanding     73.34%  18.33%    3.91%    4.42%
+    Assembly    73.34%   1.47%    5.42%   19.77%
+    Finishing   73.34%   7.33%    0.00%   19.33%
+
+    If one station's repairs took 10.00% less time, with the best placement
+    Station    Restart  Improved    Output       Gain
+    Cutting     25.00%    27.78%  0.737381  +0.003992
+    Sanding     20.00%    22.22%  0.746729  +0.013340
+    Assembly    50.00%    55.56%  0.734198  +0.000809
+    Finishing   30.00%    33.33%  0.737744  +0.004354
+
+    Every placement of 4 spaces, best first
+    Spaces    Output  Mean blocked  Mean starved
+    1+2+1   0.733389         7.53%        10.88%
+    1+3+0   0.733253         7.94%        10.48%
+    2+2+0   0.732309         8.24%        10.29%
+    1+1+2   0.732295         7.28%        11.25%
+    2+1+1   0.731917         7.86%        10.72%
+    0+3+1   0.730936         7.36%        11.32%
+    0+4+0   0.730581         7.78%        10.94%
+    0+2+2   0.730468         7.07%        11.66%
+    2+0+2   0.729513         7.67%        11.17%
+    1+0+3   0.729318         7.20%        11.66%
+    0+1+3   0.728947         6.91%        11.99%
+    3+1+0   0.727615         8.71%        10.35%
+    3+0+1   0.726073         8.37%        10.85%
+    0+0+4   0.725461         6.92%        12.37%
+    4+0+0   0.718389         9.38%        10.69%
+
+    The best placement of each number of spaces, from none to 4
+    Spaces    Output  Mean blocked  Mean starved
+    0+0+0   0.693814         9.89%        12.93%
+    0+1+0   0.707635         9.10%        12.18%
+    0+2+0   0.717559         8.53%        11.64%
+    1+2+0   0.725961         8.37%        10.87%
+    1+2+1   0.733389         7.53%        10.88%
+
+    """
+  with_tool(() => {
+    write_file("line.csv", sheet)
+    expect run_command("line.csv --room 4 --today 1+1+2") == CommandResult { stdout: expected }
+  })
+}
+
+test "the report follows today's placement if it ties with the best" with scenarios {
+  sheet = """
+    station,stop,restart
+    Cutting,5%,20%
+    Sanding,5%,20%
+    Finishing,5%,20%
+    """
+  expected = """
+    Best placement: Cutting [2] Sanding [1] Finishing
+    Output: 0.616980 carts a period
+    Today's placement: 2+1, 0.616980 carts a period
+    Gain from moving: none, so keep today's placement
+    Best repair improvement: Sanding, +0.009092 carts a period
+
+    Each station's time, with the best placement
+    Station    Working  Broken  Blocked  Starved
+    Cutting     61.70%  15.42%   22.88%    0.00%
+    Sanding     61.70%  15.42%   12.34%   10.54%
+    Finishing   61.70%  15.42%    0.00%   22.88%
+
+    If one station's repairs took 10.00% less time, with the best placement
+    Station    Restart  Improved    Output       Gain
+    Cutting     20.00%    22.22%  0.625571  +0.008591
+    Sanding     20.00%    22.22%  0.626071  +0.009092
+    Finishing   20.00%    22.22%  0.625883  +0.008904
+
+    Every placement of 3 spaces, best first
+    Spaces    Output  Mean blocked  Mean starved
+    1+2     0.616980        11.06%        11.82%
+    2+1     0.616980        11.74%        11.14%
+    0+3     0.613208        10.60%        12.75%
+    3+0     0.613208        12.67%        10.68%
+
+    The best placement of each number of spaces, from none to 3
+    Spaces    Output  Mean blocked  Mean starved
+    0+0     0.578228        13.80%        13.93%
+    0+1     0.592530        12.49%        13.45%
+    1+1     0.606089        12.07%        12.17%
+    1+2     0.616980        11.06%        11.82%
+
+    """
+  with_tool(() => {
+    write_file("line.csv", sheet)
+    expect run_command("line.csv --room 3 --today 2+1") == CommandResult { stdout: expected }
+  })
+}
+
+test "a --today that's malformed, or for another line, exits with 2" with scenarios {
+  three = "station,stop,restart\nCutting,2%,25%\nSanding,5%,20%\nFinishing,3%,30%\n"
+  four = "station,stop,restart\nCutting,2%,25%\nSanding,5%,20%\nAssembly,1%,50%\nFinishing,3%,30%\n"
+  (sheet, today, problem) = each(
+    (four, "2+2", "needs 3 numbers"),
+    (three, "4", "needs 2 numbers"),
+    (three, "1+1+2", "needs 2 numbers"),
+    (three, "1.5+2", "must be whole numbers"),
+    (three, "-1+2", "must be whole numbers"),
+    (three, "2+2+", "must be whole numbers"),
+  )
+  with_tool(() => {
+    outcome = run_command("- --room 4 --today {today}", input: sheet)
+    expect outcome.exit_code == 2 and outcome.stdout == ""
+    expect outcome.stderr.contains("--today {problem}")
+  })
+}

@@ -17,6 +17,13 @@ pub fn Survey.keeps_today(self) -> Bool {
   @today is some(current) and current.spaces == @recommended.spaces
 }
 
+// Reads a placement that's written as the report writes it, such as 2+3+1.
+pub fn parse(text: Str) -> List<Size>? {
+  var spaces = List<Size>()
+  for digits in text.split('+') { spaces.push(try Size.of(try digits.parse_digits(10))) }
+  spaces
+}
+
 // Of two placements with the same output, the one with fewer spaces wins. After that it's the one
 // with fewer in the first area where they differ, which leaves them further downstream.
 pub spec fn wins_tie(spaces: [Size], other: [Size]) -> Bool {

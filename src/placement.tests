@@ -4,6 +4,20 @@ expect "{placements(2, 2)}" == "[[0, 2], [1, 1], [2, 0]]"
 expect "{placements(3, 0)}" == "[[0, 0, 0]]"
 expect placements(3, 6).size == 28
 
+expect parse("2+30+0") == [2, 30, 0]
+expect parse("007+{"0".repeat(40)}") == [7, 0]
+
+test "a placement is only digits, joined by single plus signs" {
+  expect parse(each("", "+", "+2+2", "2+2+", "2++2", "2+-2", "2,2", "2+two")) is none
+  expect parse(each(" 2+2", "2 +2", "2+ 2", "2+2\n", "2+2\u{a0}")) is none
+  expect parse(each("1.5+2", "1.0+2", "1e1+2", "1_0+2", "0x1+2", "2+\u{ff12}")) is none
+}
+
+test "a number that's too large for a room is refused, and doesn't wrap" {
+  expect parse("{1 << 56}+0") == [1 << 56, 0]
+  expect parse(each("{(1 << 56) + 1}+0", "0+18446744073709551617")) is none
+}
+
 test "the room goes between the stations that stop" {
   shaky = station("1/10", "1/2")
   steady = station("0", "1")

@@ -39,6 +39,7 @@ fn Findings.recommendation(self) -> Text {
     text.add("Left unused: {spaces_in_words(unused)}, which would add no output\n")
   }
 
+  if @survey.today is some(today) { text.add(@move_from(today)) }
   text.add(@best_improvement(@repairs))
   if @quicker_work is some(advice) { text.add(@best_improvement(advice)) }
   if @bottleneck is some(lowest) {
@@ -47,6 +48,17 @@ fn Findings.recommendation(self) -> Text {
   }
 
   text
+}
+
+fn Findings.move_from(self, today: Performance) -> Text {
+  gain = if @survey.keeps_today() {
+    "none, so keep today's placement"
+  } else {
+    "{change(today.output(), @survey.recommended.output())} carts a period"
+  }
+
+  output = today.output().decimal(output_places)
+  "Today's placement: {label(today)}, {output} carts a period\nGain from moving: {gain}\n"
 }
 
 fn Findings.best_improvement(self, advice: Advice) -> Text {
@@ -134,6 +146,7 @@ fn section(title: Str, take headings: List<Text>, rows: [List<Text>]) -> Text {
 pub fn Findings.exact(self) -> Text {
   best = @survey.recommended
   var text = "Exact fractions\nOutput = {best.output().exact()}\n"
+  if @survey.today is some(today) { text.add("Today's output = {today.output().exact()}\n") }
   if @bottleneck is some(lowest) { text.add("Bottleneck output = {lowest.output.exact()}\n") }
   for at, trial in @repairs.trials {
     for activity in Activity.all {

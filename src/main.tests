@@ -1025,3 +1025,260 @@ test "a --today that's malformed, or for another line, exits with 2" with scenar
     expect outcome.stderr.contains("--today {problem}")
   })
 }
+
+test "today's placement is kept if it's the best" with scenarios {
+  sheet = """
+    station,stop,restart
+    Cutting,2%,25%
+    Sanding,5%,20%
+    Finishing,3%,30%
+    """
+  expected = """
+    Best placement: Cutting [2] Sanding [2] Finishing
+    Output: 0.738219 carts a period
+    Today's placement: 2+2, 0.738219 carts a period
+    Gain from moving: none, so keep today's placement
+    Best repair improvement: Sanding, +0.013558 carts a period
+
+    Each station's time, with the best placement
+    Station    Working  Broken  Blocked  Starved
+    Cutting     73.82%   5.91%   20.27%    0.00%
+    Sanding     73.82%  18.46%    4.23%    3.49%
+    Finishing   73.82%   7.38%    0.00%   18.80%
+
+    If one station's repairs took 10.00% less time, with the best placement
+    Station    Restart  Improved    Output       Gain
+    Cutting     25.00%    27.78%  0.742021  +0.003801
+    Sanding     20.00%    22.22%  0.751777  +0.013558
+    Finishing   30.00%    33.33%  0.742981  +0.004762
+
+    Every placement of 4 spaces, best first
+    Spaces    Output  Mean blocked  Mean starved
+    2+2     0.738219         8.17%         7.43%
+    1+3     0.738106         7.85%         7.76%
+    3+1     0.734887         8.69%         7.29%
+    0+4     0.734538         7.72%         8.30%
+    4+0     0.727625         9.47%         7.34%
+
+    The best placement of each number of spaces, from none to 4
+    Spaces    Output  Mean blocked  Mean starved
+    0+0     0.702800        10.27%         9.38%
+    0+1     0.714534         9.33%         8.98%
+    1+1     0.723254         9.05%         8.26%
+    1+2     0.731714         8.37%         7.97%
+    2+2     0.738219         8.17%         7.43%
+
+    """
+  with_tool(() => {
+    write_file("line.csv", sheet)
+    expect run_command("line.csv --room 4 --today 2+2") == CommandResult { stdout: expected }
+  })
+}
+
+test "the spaces left unused follow today's placement when it's kept" with scenarios {
+  sheet = """
+    station,stop,restart
+    Cutting,0,1
+    Sanding,5%,20%
+    Finishing,0,1
+    """
+  expected = """
+    Best placement: Cutting [2] Sanding [0] Finishing
+    Output: 0.800000 carts a period
+    Left unused: 1 space, which would add no output
+    Today's placement: 2+0, 0.800000 carts a period
+    Gain from moving: none, so keep today's placement
+    Best repair improvement: Sanding, +0.016327 carts a period
+
+    Each station's time, with the best placement
+    Station    Working  Broken  Blocked  Starved
+    Cutting     80.00%   0.00%   20.00%    0.00%
+    Sanding     80.00%  20.00%    0.00%    0.00%
+    Finishing   80.00%   0.00%    0.00%   20.00%
+
+    If one station's repairs took 10.00% less time, with the best placement
+    Station    Restart  Improved    Output       Gain
+    Cutting    100.00%   100.00%  0.800000  +0.000000
+    Sanding     20.00%    22.22%  0.816327  +0.016327
+    Finishing  100.00%   100.00%  0.800000  +0.000000
+
+    Every placement of 3 spaces, best first
+    Spaces    Output  Mean blocked  Mean starved
+    0+3     0.800000         6.67%         6.67%
+    1+2     0.800000         6.67%         6.67%
+    2+1     0.800000         6.67%         6.67%
+    3+0     0.800000         6.67%         6.67%
+
+    The best placement of each number of spaces, from none to 3
+    Spaces    Output  Mean blocked  Mean starved
+    0+0     0.800000         6.67%         6.67%
+    0+1     0.800000         6.67%         6.67%
+    0+2     0.800000         6.67%         6.67%
+    0+3     0.800000         6.67%         6.67%
+
+    """
+  with_tool(() => {
+    write_file("line.csv", sheet)
+    expect run_command("line.csv --room 3 --today 2+0") == CommandResult { stdout: expected }
+  })
+}
+
+test "a gain that prints as nothing still counts" with scenarios {
+  sheet = """
+    station,stop,restart
+    Cutting,1E-07,50%
+    Sanding,5%,20%
+    Finishing,0,1
+    """
+  expected = """
+    Best placement: Cutting [1] Sanding [0] Finishing
+    Output: 0.800000 carts a period
+    Today's placement: 0+1, 0.800000 carts a period
+    Gain from moving: +0.000000 carts a period
+    Best repair improvement: Sanding, +0.016327 carts a period
+
+    Each station's time, with the best placement
+    Station    Working  Broken  Blocked  Starved
+    Cutting     80.00%   0.00%   20.00%    0.00%
+    Sanding     80.00%  20.00%    0.00%    0.00%
+    Finishing   80.00%   0.00%    0.00%   20.00%
+
+    If one station's repairs took 10.00% less time, with the best placement
+    Station    Restart  Improved    Output       Gain
+    Cutting     50.00%    55.56%  0.800000  +0.000000
+    Sanding     20.00%    22.22%  0.816326  +0.016327
+    Finishing  100.00%   100.00%  0.800000  +0.000000
+
+    Every placement of 1 space, best first
+    Spaces    Output  Mean blocked  Mean starved
+    1+0     0.800000         6.67%         6.67%
+    0+1     0.800000         6.67%         6.67%
+
+    The best placement of each number of spaces, from none to 1
+    Spaces    Output  Mean blocked  Mean starved
+    0+0     0.800000         6.67%         6.67%
+    1+0     0.800000         6.67%         6.67%
+
+    """
+  with_tool(() => {
+    write_file("line.csv", sheet)
+    expect run_command("line.csv --room 1 --today 0+1") == CommandResult { stdout: expected }
+  })
+}
+
+test "--today with --speeds and --exact" with scenarios {
+  sheet = """
+    station,stop,restart,speed
+    Cutting,1/10,1/2,1
+    Assembly,0,1,2/3
+    Finishing,1/5,1/2,1
+    """
+  expected = """
+    Best placement: Cutting [1] Assembly [1] Finishing
+    Output: 0.572287 carts a period
+    Today's placement: 1+0, 0.532227 carts a period
+    Gain from moving: +0.040060 carts a period
+    Best repair improvement: Finishing, +0.010893 carts a period
+    Best speed improvement: Assembly, +0.037971 carts a period
+    Bottleneck: Assembly, 0.666667 carts a period on its own
+
+    Each station's time, with the best placement
+    Station    Working  Broken  Blocked  Starved
+    Cutting     57.23%  11.45%   31.33%    0.00%
+    Assembly    85.84%   0.00%   10.00%    4.16%
+    Finishing   57.23%  22.89%    0.00%   19.88%
+
+    If one station's repairs took 10.00% less time, with the best placement
+    Station    Restart  Improved    Output       Gain
+    Cutting     50.00%    55.56%  0.576803  +0.004516
+    Assembly   100.00%   100.00%  0.572287  +0.000000
+    Finishing   50.00%    55.56%  0.583179  +0.010893
+
+    If one station's carts took 10.00% less time, with the best placement
+    Station      Speed  Improved    Output       Gain
+    Cutting    100.00%   100.00%  0.572287  +0.000000
+    Assembly    66.67%    74.07%  0.610258  +0.037971
+    Finishing  100.00%   100.00%  0.572287  +0.000000
+
+    Every placement of 2 spaces, best first
+    Spaces    Output  Mean blocked  Mean starved
+    1+1     0.572287        13.77%         8.01%
+    0+2     0.569315        12.39%         9.80%
+    2+0     0.541617        17.38%         8.60%
+
+    The best placement of each number of spaces, from none to 2
+    Spaces    Output  Mean blocked  Mean starved
+    0+0     0.510046        18.04%        12.25%
+    0+1     0.549468        14.28%        10.62%
+    1+1     0.572287        13.77%         8.01%
+
+    Exact fractions
+    Output = 7414185627120090/12955367367520663
+    Today's output = 245592550/461443641
+    Bottleneck output = 2/3
+    Cutting working = 7414185627120090/12955367367520663
+    Cutting broken = 1482837125424018/12955367367520663
+    Cutting blocked = 4058344614976555/12955367367520663
+    Cutting starved = 0
+    Output with Cutting improved = 971444834516300452510/1684187615574875543117
+    Output with Cutting faster = 7414185627120090/12955367367520663
+    Assembly working = 11121278440680135/12955367367520663
+    Assembly broken = 0
+    Assembly blocked = 1295322655822080/12955367367520663
+    Assembly starved = 538766271018448/12955367367520663
+    Output with Assembly improved = 7414185627120090/12955367367520663
+    Output with Assembly faster = 1030073803799756873130660/1687933035086561042479991
+    Finishing working = 7414185627120090/12955367367520663
+    Finishing broken = 2965674250848036/12955367367520663
+    Finishing blocked = 0
+    Finishing starved = 2575507489552537/12955367367520663
+    Output with Finishing improved = 26079142666979884656190/44718905951706816441469
+    Output with Finishing faster = 7414185627120090/12955367367520663
+    1+1 output = 7414185627120090/12955367367520663
+    1+1 mean blocked = 5353667270798635/38866102102561989
+    1+1 mean starved = 3114273760570985/38866102102561989
+    0+2 output = 98791162950/173526450497
+    0+2 mean blocked = 64510174957/520579351491
+    0+2 mean starved = 51025408439/520579351491
+    2+0 output = 34263836136050/63262086987611
+    2+0 mean blocked = 32985510467887/189786260962833
+    2+0 mean starved = 16319022337141/189786260962833
+    0+0 output = 330/647
+    0+0 mean blocked = 1751/9705
+    0+0 mean starved = 1189/9705
+    0+1 output = 2403350/4373961
+    0+1 mean blocked = 1874341/13121883
+    0+1 mean starved = 1393807/13121883
+
+    """
+  with_tool(() => {
+    write_file("line.csv", sheet)
+    expect run_command("line.csv --room 2 --today 1+0 --speeds --exact")
+      == CommandResult { stdout: expected }
+  })
+}
+
+// Each placement of the whole room has its own line among the fractions.
+test "today's output is that placement's own, and the tables of placements don't change" (
+  rows: [SavedSlowRow; 3],
+  is_upstream: Bool,
+) with scenarios {
+  set_time_limit(120s)
+  var sheet = "station;stop;restart;speed\n"
+  for at, row in rows {
+    sheet.add("{at};{row.stop.cell()};{row.restart.cell()};{row.speed.cell()}\n")
+  }
+
+  today = if is_upstream { "1+0" } else { "0+1" }
+  with_tool(() => {
+    usual = run_command("- --room 1 --speeds --exact", input: sheet).stdout
+    report = run_command("- --room 1 --speeds --exact --today {today}", input: sheet).stdout
+    expect between(report, "Today's output = ", "\n") == between(usual, "{today} output = ", "\n")
+    expect between(report, "Every placement", "Exact") == between(usual, "Every placement", "Exact")
+  })
+}
+
+fn between(text: Str, start: Str, end: Str) -> Text {
+  rest = text.cut_text(start).1 else panic("the report has that text")
+  rest.cut_text(end).0
+}

@@ -71,6 +71,13 @@ fn main() -> u8 {
     Log.line("carts: the speed column is ignored; --speeds would use it")
   }
 
+  spaces_today = today?.sum() else 0
+  if spaces_today > options.room {
+    Log.line(
+      "carts: today's placement can't be kept in this room; --room {spaces_today} would hold it"
+    )
+  }
+
   may_be_slow = if options.speeds {
     effort.may_be_slow_with_speeds(stations, options.room, repair_cut, speed_cut)
   } else {

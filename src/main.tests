@@ -1282,3 +1282,37 @@ fn between(text: Str, start: Str, end: Str) -> Text {
   rest = text.cut_text(start).1 else panic("the report has that text")
   rest.cut_text(end).0
 }
+
+fn too_little_room(needed: Int) -> Text {
+  "carts: today's placement can't be kept in this room; --room {needed} would hold it\n"
+}
+
+// The outputs are those of the ticket's reports for this line.
+test "today's placement is never kept if it doesn't fit, and moving may be a loss" with scenarios {
+  sheet = "station,stop,restart\nCutting,2%,25%\nSanding,5%,20%\nFinishing,3%,30%\n"
+  (today, needed, output, gain) =
+    each(("2+2", 4, "0.738219", "-0.014965"), ("4+0", 4, "0.727625", "-0.004371"))
+  added =
+    "Today's placement: {today}, {output} carts a period\nGain from moving: {gain} carts a period"
+  with_tool(() => {
+    usual = run_command("- --room 2", input: sheet).stdout
+    expect run_command("- --room 2 --today {today}", input: sheet) == CommandResult {
+      stdout: usual.replace("Best repair", "{added}\nBest repair"),
+      stderr: too_little_room(needed),
+    }
+  })
+}
+
+test "today's placement isn't kept on a tie either, if it doesn't fit" with scenarios {
+  with_tool(() => {
+    outcome = run_command("line.csv --room 1 --today 1+1")
+    expect outcome.exit_code == 0 and outcome.stderr == too_little_room(2)
+    expect outcome.stdout.lines()[..5] == [
+      "Best placement: Cắt [0] Chà nhám [0] Sơn",
+      "Output: 0.714286 carts a period",
+      "Left unused: 1 space, which would add no output",
+      "Today's placement: 1+1, 0.714286 carts a period",
+      "Gain from moving: +0.000000 carts a period",
+    ]
+  })
+}

@@ -4,7 +4,7 @@ import ./line { Chance, Station }
 
 // Whether solving may take more than about ten seconds. The powers and limits were fitted to timed
 // runs in which every station could stop, so a line where few can is often quicker.
-pub fn may_be_slow(stations: [Station], room: Size, cut: Chance) -> Bool {
+pub fn may_be_slow(stations: [Station], room: Int, cut: Chance) -> Bool {
   bits = bits_in(cut) + stations.sum(station => bits_in(station.stop) + bits_in(station.restart))
   if stations.size <= 3 {
     room >= 22 or bits * (room + 5).pow(4) >= 30_000_000
@@ -18,7 +18,7 @@ pub fn may_be_slow(stations: [Station], room: Size, cut: Chance) -> Bool {
 // sooner as well, so this has a fit of its own.
 pub fn may_be_slow_with_speeds(
   stations: [Station],
-  room: Size,
+  room: Int,
   repair_cut: Chance,
   speed_cut: Chance,
 ) -> Bool {

@@ -78,10 +78,11 @@ fn main() -> u8 {
     )
   }
 
+  most_spaces = max(options.room, spaces_today)
   may_be_slow = if options.speeds {
-    effort.may_be_slow_with_speeds(stations, options.room, repair_cut, speed_cut)
+    effort.may_be_slow_with_speeds(stations, most_spaces, repair_cut, speed_cut)
   } else {
-    effort.may_be_slow(stations, options.room, repair_cut)
+    effort.may_be_slow(stations, most_spaces, repair_cut)
   }
 
   if may_be_slow {

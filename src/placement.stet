@@ -1,6 +1,6 @@
 // Tries every placement of the room, and recommends the one with the highest output.
 import parallel
-import ./fraction
+import ./fraction { Fraction }
 import ./line { Station }
 import ./performance { Performance }
 
@@ -143,6 +143,13 @@ pub fn survey(stations: [Station], room: Size, today: List<Size>? = none) -> Sur
   if today is some(spaces) {
     current = performance.solve(stations, spaces)
     if spaces.sum() <= room and current.output().compare(winner.output()) >= 0 {
+      // It's as good as the winner, so it's as good as everything that the winner beats.
+      prove every other: Fraction {
+        if other.is_at_most(winner.output()) { other.is_at_most(current.output()) }
+      } by {
+        fraction.order_is_transitive(other, winner.output(), current.output())
+      }
+
       found.recommended = current
     }
 

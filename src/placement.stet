@@ -107,6 +107,8 @@ pub fn survey(stations: [Station], room: Size, today: List<Size>? = none) -> Sur
   for total in 0..room + 1 {
     invariant best_by_total.size == total
     invariant every best in best_by_total { best.spaces.size == stations.size - 1 }
+
+    // These are the latest total's placements, so in the end they're those of the whole room.
     invariant every option in whole_room {
       option.spaces.sum() == total - 1 and option == performance.solve(stations, option.spaces)
     }

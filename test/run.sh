@@ -41,6 +41,21 @@ Finishing   74.56%   7.46%    0.00%   17.98%
 END
 head -n 10 out | diff expected -
 
+expect_exit 0 "$PROGRAM" chairs.csv --room 6 --today 2+2+2
+cat > expected <<'END'
+Best placement: Cutting [2] Sanding [3] Assembly [1] Finishing
+Output: 0.745637 carts a period
+Today's placement: 2+2+2, 0.745265 carts a period
+Gain from moving: +0.000372 carts a period
+Best repair improvement: Sanding, +0.013668 carts a period
+END
+head -n 5 out | diff expected -
+
+for today in '' ' 2+2+2' '2 + 2 + 2'; do
+  expect_exit 2 "$PROGRAM" chairs.csv --room 6 --today "$today"
+  expect_text err --today
+done
+
 # These are the longest numbers allowed. The sander is as likely to stop as to restart.
 longest="3,$(printf '%04999d' 7)E-999%"
 printf 'station;stop;restart\nCutting;0;1\nSanding;%s;%s\nFinishing;0;1\n' \

@@ -1,6 +1,6 @@
 # Carts Between the Benches
 
-A command that solves a short furniture line's long-run output in exact fractions, when its stations stop at random. It tries every placement of the room for waiting carts, and reports the best one, the time that's lost to blocking and starving, and the repair improvement that's worth the most. If the stations work at different speeds, it also names the bottleneck and the station where quicker work is worth the most.
+A command that solves a short furniture line's long-run output in exact fractions, when its stations stop at random. It tries every placement of the room for waiting carts, and reports the best one, the time that's lost to blocking and starving, and the repair improvement that's worth the most. If the stations work at different speeds, it also names the bottleneck and the station where quicker work is worth the most. Given today's placement, it says what moving the racks would gain.
 
 ## Running it
 
@@ -34,6 +34,7 @@ It goes on to compare each station's repair improvement, every placement of the 
 
 - `--exact` also prints the outputs and shares as fractions, which can run to thousands of digits.
 - `--repair-cut 25%` sets how much of a station's average repair time an improvement would save. It's 10% otherwise. No repair takes less than one period.
+- `--today 2+2+2` compares the best placement with the one that you have now, as below.
 - `--speeds` and `--speed-cut` are for slow stations, as below.
 - `-` in place of the file reads standard input.
 
@@ -44,6 +45,26 @@ A chance, a speed or a cut may have a decimal comma, as in `0,05` or `2,5%`. In 
 A whole or decimal number may also have an exponent of one to three digits, before any `%`, as in `1E-05`, `2,5e-1` or `5E+00%`. Its value is exact. A longer exponent is refused, and so is one in a fraction.
 
 It exits with 1 if the stations can't be read, 2 for a wrong command line, and 3 if the report can't be written. A closed pipe, as with `| head`, ends it quietly with 141.
+
+## Is moving today's racks worth it?
+
+`--today` gives the spaces that each waiting area has now, in the line's order: whole numbers in digits, joined by `+`, with nothing else between or around them. Anything else exits with 2, and so do more or fewer numbers than the line has waiting areas. It works with every other option.
+
+`tmp/carts examples/chairs.csv --room 6 --today 2+2+2` begins:
+
+    Best placement: Cutting [2] Sanding [3] Assembly [1] Finishing
+    Output: 0.745637 carts a period
+    Today's placement: 2+2+2, 0.745265 carts a period
+    Gain from moving: +0.000372 carts a period
+    Best repair improvement: Sanding, +0.013668 carts a period
+
+The gain is the recommended placement's output less today's. Any gain counts, even one that prints as `+0.000000`. If moving would add no output, today's placement is recommended, and that line reads:
+
+    Gain from moving: none, so keep today's placement
+
+The spaces left unused, each station's time and the trials all follow the recommended placement. The two tables of placements are the same as without `--today`. With `--exact`, today's output is also given as a fraction.
+
+**If today's placement has more spaces than `--room`,** it's never recommended, and a line on standard error says so. The report gives the best placement that fits, so the gain may be zero, or a loss with a minus sign. To compare with all the racks that you have, make `--room` at least today's total.
 
 ## Slow stations
 
@@ -94,6 +115,8 @@ The room has no limit, but the time grows steeply with it, and with the digits i
 | 3 | all | 12 | 3.5 s | 60 MB |
 | 3 | all | 20 | 58 s | 180 MB |
 
+`--today` solves one more placement, which adds about a fifth to the time for 4+4+4 at room 12. One that's larger than the room can take most of the time: 6+6+6 takes about a minute and 190 MB by itself.
+
 With 15 digits in each number, as a spreadsheet may export them, a run takes about 25 times as long. If it may take more than about ten seconds, the command first says so on standard error.
 
 ## How a period goes
@@ -126,6 +149,8 @@ The proofs refer to src/rules.stet, which restates "How a period goes", and to s
 - The output never exceeds the bottleneck's on its own.
 - The bottleneck's figure is exactly its output on its own, no station's is lower, and a tie goes upstream.
 - The recommended placement fits the room, and none that fits, even with room left over, has a higher output. Ties are settled as NOTES.md says.
+- Today's figures are those of the line with today's spaces. If those fit the room, another placement is recommended only if it has a higher output.
+- Subtracting one output from another is exact. That the right two are subtracted for a gain is only tested.
 - The list of placements has each one that uses the whole room, once and with its own figures. The list of smaller rooms has the best placement of each number of spaces.
 - Each trial is the same line and placement with one station's average time for a repair, or for a cart, shortened by the cut, though not below one period, and never lengthened.
 - For repairs and for quicker work alike, the advised improvement adds output, no other station's trial adds more, and a tie goes upstream. If none is advised, no trial adds any.
@@ -141,7 +166,7 @@ The proofs refer to src/rules.stet, which restates "How a period goes", and to s
 **Only tested:**
 
 - That the solver finishes, and that no valid line fails those checks. The tests solve every mix of certain, impossible and uncertain chances in a few small placements, and for three stations, with every mix of slow and full speeds too. They also compare the shares and the output with a separate plain model's, for chances with denominators up to 510 and areas of up to 12 spaces, and for slow stations with less room.
-- Reading the file's separator, headings, rows and cells, reading the command line, passing what was read to the proved code, and the exit codes. Generated sheets are saved with either separator, empty rows and every notation, and have to give the same report.
+- Reading the file's separator, headings, rows and cells, reading the command line and the numbers in `--today`, passing what was read to the proved code, and the exit codes. Generated sheets are saved with either separator, empty rows and every notation, and have to give the same report.
 - That with every speed 1, `--speeds` only adds to the report.
-- The warning of a long wait, which is an estimate from timed runs.
-- Sorting the placements best first, reaching lowest terms, and writing each figure in its place in the report, with the right number of decimals and each trial's gain. Whole reports are compared with ones that were worked out by hand or by a separate program.
+- The warning of a long wait, which is an estimate from timed runs, and the note that today's placement doesn't fit the room.
+- Sorting the placements best first, reaching lowest terms, and writing each figure in its place in the report, with the right number of decimals, each trial's gain and the gain from moving. Whole reports are compared with ones that were worked out by hand or by a separate program.

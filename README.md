@@ -133,40 +133,42 @@ The first station is never starved, and the last is never blocked. At the end of
 
 ## What's proved, checked and tested
 
-The proofs refer to src/rules.stet, which restates "How a period goes", and to src/notation.stet, which restates how a number is written. Neither shares code with the program. That they say the same as those words is for a reader to judge.
+The proofs are about the figures that the command works out, and not the text of its report. They refer to src/rules.stet, which restates "How a period goes", and to src/notation.stet, which restates how a number is written. Neither shares code with the program. That they say the same as those words is for a reader to judge.
 
-**Proved,** for every text that's given as a chance, a speed or a cut: once the white space around it is dropped, it's read as exactly the number that's written, if that's a number from 0 to 1 within the limits above and in NOTES.md, and otherwise it's refused. A speed of 0 is refused too. Finding that text in the file is only tested.
+**Proved, about a chance, a speed or a cut:** once the white space around it is dropped, it's read as exactly the number that's written, if that's a number from 0 to 1 within the limits above and in NOTES.md. Anything else is refused, and so is a speed of 0.
 
-**Proved,** for every line and every placement or room that's solved:
+**Proved, about a period:**
 
-- Each station's activity in a period is the one described above, and no station is idle unless one is broken or busy.
+- Each station does what "How a period goes" says, and none is idle unless one is broken or busy.
 - Every way that a period can end gets exactly the chance that the stations' own chances and speeds give it, and those chances total one.
 - No waiting area ever holds more carts than it has space for, or fewer than none.
-- A placement's figures come from a steady state of that line: a spread of time over states that the empty line can reach, which one more period leaves exactly as it was. All of that time is counted under the right heading, and so is every cart. This rests on the balance check below.
+
+**Checked on every run.** The equation solver isn't proved, so the command checks each answer. If one of these fails, it stops without a report, and exits with 101.
+
+- The answer is a *steady state*: a spread of time over the states that the empty line can reach, which one more period leaves exactly as it was. It's proved that nothing else gets through.
+- The line has only one long run, whatever happens early on. This check is only tested. A standard theorem on Markov chains, which isn't proved here, then says that the steady state is the long-run average.
+- Reducing a fraction keeps its value.
+
+**Proved, about the figures,** whenever those checks pass:
+
+- All of the steady state's time is counted under the right heading, and so is every cart.
 - Each station's working, broken, blocked and starved shares total exactly one.
-- Long-run flow is exactly equal through every station. This rests on the balance check too, as do the next two.
+- Long-run flow is exactly equal through every station.
 - Each station's speed times its working share is exactly the line's output.
-- The output never exceeds the bottleneck's on its own.
-- The bottleneck's figure is exactly its output on its own, no station's is lower, and a tie goes upstream.
+- The bottleneck's figure is exactly its output on its own, no station's is lower, and a tie goes upstream. The line's output never exceeds it.
 - The recommended placement fits the room, and none that fits, even with room left over, has a higher output. Ties are settled as NOTES.md says.
 - Today's figures are those of the line with today's spaces. If those fit the room, another placement is recommended only if it has a higher output.
-- Subtracting one output from another is exact. That the right two are subtracted for a gain is only tested.
-- The list of placements has each one that uses the whole room, once and with its own figures. The list of smaller rooms has the best placement of each number of spaces.
-- Each trial is the same line and placement with one station's average time for a repair, or for a cart, shortened by the cut, though not below one period, and never lengthened.
-- For repairs and for quicker work alike, the advised improvement adds output, no other station's trial adds more, and a tie goes upstream. If none is advised, no trial adds any.
+- The first table of placements has each one that uses the whole room, once and with its own figures. The second has the best placement of each number of spaces.
 - The mean time blocked or starved is the mean over the stations.
-- Rounding gives the nearest value, with a half going up. Scaling a figure to its decimals or to a percentage, and printing its digits, are only tested.
-
-**Checked on every run.** The command stops without a report, and exits with 101, if one of these fails.
-
-- The equation solver isn't proved. Instead, a proved check confirms that in its answer each state of the line is entered exactly as often as it's left. An answer with no time in any state would pass that, so it's refused separately.
-- The line has only one long run. This check is only tested. That such a line's steady state is its long-run average is the standard theorem on Markov chains, and isn't proved here.
-- Reducing a fraction divides both of its parts exactly, so it keeps its value.
+- Each trial of an improvement changes just one thing: it shortens one station's average time for a repair, or for a cart, by the cut, though not below one period.
+- The improvement that's named adds output, no other station's trial of that kind adds more, and a tie goes upstream. If none is named, no trial adds any.
+- Subtracting one output from another is exact, and rounding gives the nearest value, with a half going up.
 
 **Only tested:**
 
 - That the solver finishes, and that no valid line fails those checks. The tests solve every mix of certain, impossible and uncertain chances in a few small placements, and for three stations, with every mix of slow and full speeds too. They also compare the shares and the output with a separate plain model's, for chances with denominators up to 510 and areas of up to 12 spaces, and for slow stations with less room.
 - Reading the file's separator, headings, rows and cells, reading the command line and the numbers in `--today`, passing what was read to the proved code, and the exit codes. Generated sheets are saved with either separator, empty rows and every notation, and have to give the same report.
+- That the trials use the recommended placement and the right cut, and that each gain, including the gain from moving, subtracts the right two outputs and has the right sign.
 - That with every speed 1, `--speeds` only adds to the report.
 - The warning of a long wait, which is an estimate from timed runs, and the note that today's placement doesn't fit the room.
-- Sorting the placements best first, reaching lowest terms, and writing each figure in its place in the report, with the right number of decimals, each trial's gain and the gain from moving. Whole reports are compared with ones that were worked out by hand or by a separate program.
+- Writing the report: sorting the placements best first, reaching lowest terms, turning a figure into decimals or a percentage, and putting it in its place. Whole reports are compared with ones that were worked out by hand or by a separate program.

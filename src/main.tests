@@ -1380,3 +1380,69 @@ test "two ditto marks take in a station's row, and bring a note" with scenarios 
       == CommandResult { stdout: expected, stderr: joined_lines_note(3) }
   })
 }
+
+// These go into the file just as they are, with | for its separator.
+const typed_notes: List<Text> = ["", "\"", "old", "\"\"", "\"old", "saw\"", "\"a|b\"", "\"a\nb\""]
+
+type TypedNote = Size where it < typed_notes.size
+
+test "whatever is typed in the notes, no station is lost without a word" (notes: [TypedNote; 4])
+    with scenarios {
+  set_time_limit(120s)
+  (mark, note_at) = (each(",", ";"), each(0, 1, 3))
+  var headings: List<Text> = ["station", "stop", "restart"]
+  headings.insert(note_at, "notes")
+  var sheet = headings.join(mark)
+  for at, note in notes {
+    var cells: List<Text> = ["Bench {at}", "0%", "100%"]
+    cells.insert(note_at, typed_notes[note].replace("|", mark))
+    sheet.add("\n{cells.join(mark)}")
+  }
+
+  with_tool(() => {
+    outcome = run_command("- --room 0", input: sheet)
+    has_all = [0, 1, 2, 3].all(at => outcome.stdout.contains("Bench {at}"))
+    has_note = outcome.stderr.contains("several lines were read as one cell")
+    expect if outcome.exit_code == 0 { has_all or has_note } else { not has_note }
+  })
+}
+
+table NotePiece | written: Str {
+  word          | "old"
+  comma         | ","
+  semicolon     | ";"
+  quote         | "\""
+  lf            | "\n"
+  cr_lf         | "\r\n"
+}
+
+// Each row has two notes, and the first row's are their headings.
+test "a row is noted once, just if one of its cells has a line break and the separator" (
+  notes: [[[NotePiece; 3]; 2]; 4],
+  has_semicolons: Bool,
+) with scenarios {
+  var writer = csv.Writer.for_programs(if has_semicolons { ';' } else { ',' })
+  var sheet = "", expected = ""
+  for at, pieces in notes {
+    cells = pieces.map(note => note.map(piece => piece.written).join(""))
+    separator = if has_semicolons { ";" } else { "," }
+    if at > 0 and cells.any(cell => cell.contains("\n") and cell.contains(separator)) {
+      expected.add(joined_lines_note(sheet.count("\n") + 1))
+    }
+
+    needed: List<Text> = if at == 0 {
+      ["station", "stop", "restart"]
+    } else {
+      ["{at}", "5%", "20%"]
+    }
+
+    writer.write_row(needed + cells)
+    sheet.add(writer.take_text())
+  }
+
+  with_tool(() => {
+    plain = run_command("- --room 0", input: "station,stop,restart\n1,5%,20%\n2,5%,20%\n3,5%,20%")
+    expect run_command("- --room 0", input: sheet)
+      == CommandResult { stdout: plain.stdout, stderr: expected }
+  })
+}

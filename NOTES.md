@@ -36,6 +36,8 @@ These hold both with `--speeds` and without it. Without it, every speed is 1. Th
 - Every station needs a name of its own, ignoring case. The file has to have each of its three columns once, in any order, and with `--speeds` a fourth, `speed`. Other columns are ignored, whatever their headings, but every row needs a cell for each.
 - The first row alone settles what's between the cells. It's commas if reading that row with commas gives a heading `station`, and otherwise semicolons if reading it with those does. If neither does, the file is refused for what's wrong with it as a file of commas. Quoting works alike in both kinds, and the other mark is ordinary text.
 - White space is what Unicode calls so, which includes no-break spaces but not zero-width ones. It's ignored around a heading, a name and a chance.
+- A line break inside a cell is any character that Unicode says always ends a line: LF, CR, a vertical tab, a form feed, U+0085, U+2028 or U+2029. Line numbers count only LF and CR LF.
+- A row gets each note about a misreading at most once. They come in the file's order, before any other line on standard error, and even if `--today` is then refused for its count.
 - If just one heading names a needed column with no more than spaces, tabs, form feeds and line breaks around it, that's the column. Any that has other white space around the same name is then ignored. Two plain ones are a repeat, and so are two others with no plain one.
 - Below the headings, a row whose cells are all empty or only white space is skipped, however many cells it has. Line numbers in messages still count it. A row with anything in any cell, even in an ignored column, has to be a station.
 - A speed is written like a chance, above 0 and at most 1, and a speed cut like a repair cut.

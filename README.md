@@ -44,6 +44,10 @@ A chance, a speed or a cut may have a decimal comma, as in `0,05` or `2,5%`. In 
 
 A whole or decimal number may also have an exponent of one to three digits, before any `%`, as in `1E-05`, `2,5e-1` or `5E+00%`. Its value is exact. A longer exponent is refused, and so is one in a fraction.
 
+A file that's typed by hand can be valid and still not say what you meant. So once the stations are accepted, a row that looks misread gets a note on standard error, with the line where it begins. A note is a guess, and changes neither the report nor the exit code.
+
+- **Several lines were read as one cell.** All that's between two quote marks is one cell, so a lone `"` as a ditto mark in two rows loses a station. The note comes if a cell below the headings holds both a line break and the file's separator. So a real note of several lines brings it too, if it has that separator. It misses rows that a stray quote mark pulls into a heading.
+
 It exits with 1 if the stations can't be read, 2 for a wrong command line, and 3 if the report can't be written. A closed pipe, as with `| head`, ends it quietly with 141.
 
 ## Is moving today's racks worth it?

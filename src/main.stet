@@ -12,7 +12,7 @@ import ./improvement
 import ./line { Chance }
 import ./placement
 import ./report { Findings }
-import ./station_file
+import ./station_file { Sheet }
 
 // Places a line's cart space for the highest output. FILE is CSV with the columns station, stop
 // and restart, or - for standard input.
@@ -59,7 +59,15 @@ fn main() -> u8 {
   today = read_today(options.today) catch e { return cli.report(e) }
 
   sheet = read_text(options.file) catch e { return complain(1, "{e}") }
-  stations = station_file.parse(sheet, options.speeds) catch e { return complain(1, "{e}") }
+  Sheet { stations, notes } = station_file.parse(sheet, options.speeds) catch e {
+    return complain(1, "{e}")
+  }
+
+  // These come first, since a lost station may be why --today has the wrong count.
+  for note in notes {
+    Log.line("carts: line {note.line_number}: {note.doubt.message}")
+  }
+
   area_count = stations.size - 1
   if today is some(spaces) and spaces.size != area_count {
     return cli.report(

@@ -1446,3 +1446,14 @@ test "a row is noted once, just if one of its cells has a line break and the sep
       == CommandResult { stdout: plain.stdout, stderr: expected }
   })
 }
+
+test "a lost station's note comes before a complaint about --today, but not with a refusal"
+    with scenarios {
+  sheet = "station,stop,restart,notes\nA,0,1,\nB,0,1,\"\nC,0,1,\"\n"
+  with_tool(() => {
+    expect run_command("- --room 3", input: sheet)
+      == refusal("expected 3 or 4 stations, but found 2")
+    outcome = run_command("- --room 3 --today 1+1+1", input: "{sheet}D,0,1,\n")
+    expect outcome.exit_code == 2 and outcome.stderr.starts_with(joined_lines_note(3))
+  })
+}

@@ -34,12 +34,23 @@ pub Problem is Shown {
   }
 }
 
+// A guess that a valid row doesn't say what the planner meant. It never changes what's read.
+pub table Doubt | message: LogLine {
+  joined_lines  | "several lines were read as one cell; look for a stray quote mark"
+}
+
+pub data Note { line_number: Size, doubt: Doubt }
+
+pub data Sheet { stations: List<Station>, notes: List<Note> }
+
 // Without `reads_speeds`, every station does one cart a period.
-pub fn parse(text: Str, reads_speeds: Bool = false) -> List<Station> {
-  claim if succeeds { 3 <= result.size <= 4 }
+pub fn parse(text: Str, reads_speeds: Bool = false) -> Sheet {
+  claim if succeeds { 3 <= result.stations.size <= 4 }
+
+  separator = separator_of(text)
 
   // csv.named_reader would refuse a repeated heading, even among the columns that are ignored.
-  var reader = csv.reader(text, separator_of(text))
+  var reader = csv.reader(text, separator)
   if not reader.next() { fail Problem.wrong_count(0) }
   headings = reader.row
   name_at = find_column(headings, "station")
@@ -47,7 +58,7 @@ pub fn parse(text: Str, reads_speeds: Bool = false) -> List<Station> {
   restart_at = find_column(headings, "restart")
   speed_at: Size? = if reads_speeds { find_column(headings, "speed") } else { none }
 
-  var stations = List<Station>(), names = Set<Text>()
+  var stations = List<Station>(), names = Set<Text>(), notes = List<Note>()
   while reader.next() {
     cells = reader.row
     if cells.all(cell => unicode.trim(cell).is_empty()) { continue }
@@ -68,10 +79,18 @@ pub fn parse(text: Str, reads_speeds: Bool = false) -> List<Station> {
     }
 
     stations.push(station)
+    if cells.any(cell => cell.has(separator) and cell.chars.any(is_line_break)) {
+      notes.push(Note { line_number: reader.line, doubt: :joined_lines })
+    }
   }
 
   if stations.size is not 3..=4 { fail Problem.wrong_count(stations.size) }
-  stations
+  Sheet { stations, notes }
+}
+
+// These are the characters that Unicode says always end a line.
+fn is_line_break(char: Char) -> Bool {
+  char is '\n' | '\u{b}' | '\u{c}' | '\r' | '\u{85}' | '\u{2028}' | '\u{2029}'
 }
 
 pub fn has_speed_column(text: Str) -> Bool { has_column(text, separator_of(text), "speed") }

@@ -2,8 +2,8 @@ import random
 
 const first_two = "station,stop,restart\nCutting,2%,1/4\nSanding,0.05,0.2\n"
 
-fn described(stations: [Station]) -> Text {
-  stations
+fn described(parsed: Sheet) -> Text {
+  parsed.stations
     .map(station => "{station.name} {station.stop.exact()} {station.restart.exact()}")
     .join("; ")
 }
@@ -146,7 +146,7 @@ test "a row with anything in any cell isn't skipped" {
 test "a line has three or four stations" {
   expect parse("") fails Problem.wrong_count(0)
   expect parse(first_two) fails Problem.wrong_count(2)
-  expect parse("{first_two}c,0,1\nd,0,1").size == 4
+  expect parse("{first_two}c,0,1\nd,0,1").stations.size == 4
   expect parse("{first_two}c,0,1\nd,0,1\ne,0,1") fails Problem.wrong_count(5)
 }
 
@@ -160,7 +160,8 @@ test "a mistake is reported with its line" {
 }
 
 test "a decimal comma is read if its cell is quoted" {
-  expect described(parse("{first_two}c,\"2,5%\",\"1,000\"")[2..]) == "c 1/40 1"
+  expect described(parse("{first_two}c,\"2,5%\",\"1,000\""))
+    == "Cutting 1/50 1/4; Sanding 1/20 1/5; c 1/40 1"
 }
 
 test "a decimal comma isn't taken for two chances" {
@@ -172,7 +173,7 @@ test "a row that lacks a cell is refused" {
 }
 
 fn speeds_in(text: Str, reads_speeds: Bool = true) -> Text {
-  parse(text, reads_speeds).map(station => station.speed.exact()).join(" ")
+  parse(text, reads_speeds).stations.map(station => station.speed.exact()).join(" ")
 }
 
 test "speeds are read like chances, from wherever their column is" (

@@ -1,4 +1,5 @@
 import csv
+import random
 import server/scenarios { CommandResult, run_command, write_file }
 
 const lone_sander = "station,stop,restart\nCắt,0,1\nChà nhám,10%,1/4\nSơn,0,1\n"
@@ -1504,5 +1505,49 @@ test "an unquoted decimal comma is read as two cells, and brings a note" with sc
       == CommandResult { stdout: expected, stderr: split_number_note(2) }
     quoted = run_command("- --room 2", input: sheet.replace("1,5%,25%", "\"1,5%\",25%,"))
     expect quoted.stdout.contains("\nOutput: 0.732775 carts a period\n") and quoted.stderr == ""
+  })
+}
+
+// Each of these is still two numbers when it's cut at its comma.
+const comma_numbers: List<Text> = ["1,5%", "0,5%", "0,1", "1,0", "0,01", "1,1E-1", "1,0%"]
+const other_numbers: List<Text> = ["0,1", "1", "25%", "1/2", "0.75"]
+
+type CommaNumber = Size where it < comma_numbers.size
+type OtherNumber = Size where it < other_numbers.size
+
+// The row is typed once as it should be, and once with one number unquoted and no cell for its
+// note.
+test "wherever a decimal comma is left unquoted, the output is right or the row is noted" (
+  unquoted: CommaNumber,
+  others: [OtherNumber; 3],
+  seed: u64,
+) with scenarios {
+  set_time_limit(120s)
+  (count, option) = each((2, ""), (3, " --speeds"))
+  split_at = each(0..count)
+  var columns: List<(Text, Text, Text)> = [("station", "A", "A")]
+  for at, heading in ["stop", "restart", "speed"][..count] {
+    number = if at == split_at { comma_numbers[unquoted] } else { other_numbers[others[at]] }
+    columns.push((heading, "\"{number}\"", if at == split_at { number } else { "\"{number}\"" }))
+  }
+
+  var rng = random.new(seed)
+  rng.shuffle(edit columns)
+  var start = "{columns.map(column => column.0).join(",")},notes\n"
+  for name in ["B", "C"] {
+    cells: List<Text> = columns.map(column => if column.0 == "station" { "{name}" } else { "1/2" })
+    start.add("{cells.join(",")},\n")
+  }
+
+  command = "- --room 0 --exact{option}"
+  with_tool(() => {
+    meant = run_command(command, input: "{start}{columns.map(column => column.1).join(",")},")
+    typed = run_command(command, input: "{start}{columns.map(column => column.2).join(",")}")
+    expect meant.exit_code == 0 and meant.stderr == ""
+    if typed.exit_code != 0 {
+      expect not typed.stderr.contains("decimal comma")
+    } else if typed.stderr != split_number_note(4) {
+      expect between(typed.stdout, "Output = ", "\n") == between(meant.stdout, "Output = ", "\n")
+    }
   })
 }

@@ -38,6 +38,7 @@ These hold both with `--speeds` and without it. Without it, every speed is 1. Th
 - White space is what Unicode calls so, which includes no-break spaces but not zero-width ones. It's ignored around a heading, a name and a chance.
 - A line break inside a cell is any character that Unicode says always ends a line: LF, CR, a vertical tab, a form feed, U+0085, U+2028 or U+2029. Line numbers count only LF and CR LF.
 - A row gets each note about a misreading at most once. They come in the file's order, before any other line on standard error, and even if `--today` is then refused for its count.
+- For the note on a decimal comma, the joined row is judged by itself, so its name may be another row's. Its numbers are compared by value, so `1,00` is no other number than `1`.
 - If just one heading names a needed column with no more than spaces, tabs, form feeds and line breaks around it, that's the column. Any that has other white space around the same name is then ignored. Two plain ones are a repeat, and so are two others with no plain one.
 - Below the headings, a row whose cells are all empty or only white space is skipped, however many cells it has. Line numbers in messages still count it. A row with anything in any cell, even in an ignored column, has to be a station.
 - A speed is written like a chance, above 0 and at most 1, and a speed cut like a repair cut.

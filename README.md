@@ -47,6 +47,7 @@ A whole or decimal number may also have an exponent of one to three digits, befo
 A file that's typed by hand can be valid and still not say what you meant. So once the stations are accepted, a row that looks misread gets a note on standard error, with the line where it begins. A note is a guess, and changes neither the report nor the exit code.
 
 - **Several lines were read as one cell.** All that's between two quote marks is one cell, so a lone `"` as a ditto mark in two rows loses a station. The note comes if a cell below the headings holds both a line break and the file's separator. So a real note of several lines brings it too, if it has that separator. It misses rows that a stray quote mark pulls into a heading.
+- **A number with a decimal comma has to be quoted.** Under `station,stop,restart,notes`, the row `Cutting,1,5%,25%` is a stop of 1, a restart of 5% and a note. In a file of commas, each chance or speed that's read is tried joined to the next cell, comma included, with the later cells moved left and the last one empty. The note comes if that gives a valid station with other numbers. So `A,0,1,1` brings it too, even if the last `1` really is a note, or a speed without `--speeds`. It misses a row that needs two joins to be valid, such as `Cutting,1,5%,2,5%` under two spare columns, and a comma in a name or another cell. A file of semicolons never gets it.
 
 It exits with 1 if the stations can't be read, 2 for a wrong command line, and 3 if the report can't be written. A closed pipe, as with `| head`, ends it quietly with 141.
 

@@ -1320,7 +1320,7 @@ test "today's placement isn't kept on a tie either, if it doesn't fit" with scen
 
 // No station ever stops, which keeps this quick however many spaces there are.
 test "a large placement today brings the warning, even with little room" with scenarios {
-  sheet = "station,stop,restart,speed\nA,0,1,1\nB,0,1,1\nC,0,1,1\nD,0,1,1\n"
+  sheet = "station,stop,restart,speed\nA,0%,1,1\nB,0%,1,1\nC,0%,1,1\nD,0%,1,1\n"
   (count, expected) = each((1, ""), (4, warning), (1 << 56, warning))
   with_tool(() => {
     command = "- --room 1 --today {count}+{count}+{count}"

@@ -5,8 +5,8 @@ import ./fraction { Fraction }
 import ./line { Chance, Station }
 import ./notation
 
-// `speed` is none if speeds weren't asked for.
-data Row { station: Text, stop: Text, restart: Text, speed: Text? }
+// Where each cell that's read is in a row. `speed` is none if speeds weren't asked for.
+data Columns { name: Size, stop: Size, restart: Size, speed: Size? }
 
 pub type Problem =
   | missing_column(Text)
@@ -37,6 +37,7 @@ pub Problem is Shown {
 // A guess that a valid row doesn't say what the planner meant. It never changes what's read.
 pub table Doubt | message: LogLine {
   joined_lines  | "several lines were read as one cell; look for a stray quote mark"
+  split_number  | "a number with a decimal comma has to be quoted, or it's two cells"
 }
 
 pub data Note { line_number: Size, doubt: Doubt }
@@ -53,10 +54,12 @@ pub fn parse(text: Str, reads_speeds: Bool = false) -> Sheet {
   var reader = csv.reader(text, separator)
   if not reader.next() { fail Problem.wrong_count(0) }
   headings = reader.row
-  name_at = find_column(headings, "station")
-  stop_at = find_column(headings, "stop")
-  restart_at = find_column(headings, "restart")
-  speed_at: Size? = if reads_speeds { find_column(headings, "speed") } else { none }
+  columns = Columns {
+    name: find_column(headings, "station"),
+    stop: find_column(headings, "stop"),
+    restart: find_column(headings, "restart"),
+    speed: if reads_speeds { find_column(headings, "speed") } else { none },
+  }
 
   var stations = List<Station>(), names = Set<Text>(), notes = List<Note>()
   while reader.next() {
@@ -66,22 +69,20 @@ pub fn parse(text: Str, reads_speeds: Bool = false) -> Sheet {
       fail csv.ParseError { line: reader.line, kind: :wrong_cell_count }
     }
 
-    row = Row {
-      station: cells[name_at],
-      stop: cells[stop_at],
-      restart: cells[restart_at],
-      speed: speed_at.map(at => cells[at]),
-    }
-
-    station = row.to_station() catch mistake { fail Problem.bad_row(reader.line, mistake) }
+    station = columns.station_in(cells) catch mistake { fail Problem.bad_row(reader.line, mistake) }
     if not names.add(unicode.name_key(station.name)) {
       fail Problem.bad_row(reader.line, :repeated_name)
     }
 
-    stations.push(station)
     if cells.any(cell => cell.has(separator) and cell.chars.any(is_line_break)) {
       notes.push(Note { line_number: reader.line, doubt: :joined_lines })
     }
+
+    if separator == ',' and columns.may_have_split_number(cells, station) {
+      notes.push(Note { line_number: reader.line, doubt: :split_number })
+    }
+
+    stations.push(station)
   }
 
   if stations.size is not 3..=4 { fail Problem.wrong_count(stations.size) }
@@ -121,14 +122,31 @@ fn find_column(headings: [Text], name: Str) -> Size {
   at
 }
 
-fn Row.to_station(self) -> Station {
-  name = unicode.trim(@station)
+fn Columns.station_in(self, cells: [Text]) -> Station {
+  name = unicode.trim(cells[@name])
   if name.is_empty() { fail Mistake.no_name }
-  stop = parse_chance(@stop) else fail Mistake.bad_stop
-  restart = parse_chance(@restart) else fail Mistake.bad_restart
+  stop = parse_chance(cells[@stop]) else fail Mistake.bad_stop
+  restart = parse_chance(cells[@restart]) else fail Mistake.bad_restart
   if restart.is_zero() { fail Mistake.never_restarts }
-  speed: Chance = if @speed is some(cell) { parse_speed(cell) } else { Fraction(1, 1) }
+  speed: Chance = if @speed is some(at) { parse_speed(cells[at]) } else { Fraction(1, 1) }
   Station { name, stop, restart, speed }
+}
+
+// Whether the row is also a station, but with other numbers, if the comma after one of its numbers
+// is taken for a decimal comma.
+fn Columns.may_have_split_number(self, cells: [Text], as_read: Station) -> Bool {
+  for at in 0..cells.size - 1 {
+    if at != @stop and at != @restart and @speed != at { continue }
+    joined: List<Text> = ["{cells[at]},{cells[at + 1]}"]
+    other = @station_in(cells[..at] + joined + cells[at + 2..] + [""]) catch Mistake(_) { continue }
+    if other.stop.compare(as_read.stop) != 0
+        or other.restart.compare(as_read.restart) != 0
+        or other.speed.compare(as_read.speed) != 0 {
+      return true
+    }
+  }
+
+  false
 }
 
 fn parse_speed(text: Str) -> Chance {

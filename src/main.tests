@@ -1551,3 +1551,82 @@ test "wherever a decimal comma is left unquoted, the output is right or the row 
     }
   })
 }
+
+test "the report says why today's placement can't be kept" with scenarios {
+  sheet = "station,stop,restart\nCutting,2%,25%\nSanding,5%,20%\nFinishing,3%,30%\n"
+  expected = """
+    Best placement: Cutting [1] Sanding [1] Finishing
+    Output: 0.723254 carts a period
+    Today's placement: 2+2, 0.738219 carts a period
+    Gain from moving: -0.014965 carts a period
+    Today's placement can't be kept: it has 4 spaces, and the room holds 2
+    Best repair improvement: Sanding, +0.013120 carts a period
+
+    Each station's time, with the best placement
+    Station    Working  Broken  Blocked  Starved
+    Cutting     72.33%   5.79%   21.89%    0.00%
+    Sanding     72.33%  18.08%    5.27%    4.32%
+    Finishing   72.33%   7.23%    0.00%   20.44%
+
+    If one station's repairs took 10.00% less time, with the best placement
+    Station    Restart  Improved    Output       Gain
+    Cutting     25.00%    27.78%  0.727208  +0.003954
+    Sanding     20.00%    22.22%  0.736375  +0.013120
+    Finishing   30.00%    33.33%  0.728197  +0.004943
+
+    Every placement of 2 spaces, best first
+    Spaces    Output  Mean blocked  Mean starved
+    1+1     0.723254         9.05%         8.26%
+    0+2     0.723140         8.63%         8.69%
+    2+0     0.718537         9.76%         8.08%
+
+    The best placement of each number of spaces, from none to 2
+    Spaces    Output  Mean blocked  Mean starved
+    0+0     0.702800        10.27%         9.38%
+    0+1     0.714534         9.33%         8.98%
+    1+1     0.723254         9.05%         8.26%
+
+    """
+  with_tool(() => {
+    expect run_command("- --room 2 --today 2+2", input: sheet)
+      == CommandResult { stdout: expected, stderr: too_little_room(4) }
+  })
+}
+
+test "a tie with a placement that doesn't fit is no gain" with scenarios {
+  expected = """
+    Best placement: A [0] B [0] C
+    Output: 0.800000 carts a period
+    Today's placement: 0+1, 0.800000 carts a period
+    Gain from moving: none
+    Today's placement can't be kept: it has 1 space, and the room holds 0
+    Best repair improvement: B, +0.016327 carts a period
+
+    Each station's time, with the best placement
+    Station  Working  Broken  Blocked  Starved
+    A         80.00%   0.00%   20.00%    0.00%
+    B         80.00%  20.00%    0.00%    0.00%
+    C         80.00%   0.00%    0.00%   20.00%
+
+    If one station's repairs took 10.00% less time, with the best placement
+    Station  Restart  Improved    Output       Gain
+    A        100.00%   100.00%  0.800000  +0.000000
+    B         20.00%    22.22%  0.816327  +0.016327
+    C        100.00%   100.00%  0.800000  +0.000000
+
+    Every placement of 0 spaces, best first
+    Spaces    Output  Mean blocked  Mean starved
+    0+0     0.800000         6.67%         6.67%
+
+    The best placement of each number of spaces, from none to 0
+    Spaces    Output  Mean blocked  Mean starved
+    0+0     0.800000         6.67%         6.67%
+
+    """
+  with_tool(() => {
+    expect run_command(
+      "- --room 0 --today 0+1",
+      input: "station,stop,restart\nA,0,1\nB,5%,20%\nC,0,1\n",
+    ) == CommandResult { stdout: expected, stderr: too_little_room(1) }
+  })
+}

@@ -1,7 +1,7 @@
 # Notes
 
 ## Open questions
-- **What if today's placement has more spaces than `--room`?** The ticket says to recommend today's placement when moving would add no output, but the recommended one has to fit the room (rule 4), and that rule is kept. So such a placement is accepted and solved, but never recommended. The report gives the best that fits, and the exact gain with its sign, which can be a loss such as `-0.012000`, or `+0.000000` for a tie. A line on standard error says why. Should it be refused instead, or should the room grow to hold it?
+None.
 
 ## Rules that must always hold
 These hold both with `--speeds` and without it. Without it, every speed is 1. They hold with `--today` too.
@@ -22,6 +22,7 @@ These hold both with `--speeds` and without it. Without it, every speed is 1. Th
 14. Today's output is the line's exact output with today's spaces, and the gain from moving is the exact difference, rounded only to be printed.
 15. If today's placement fits the room, another is recommended only if it has a higher output, by however little.
 16. Without `--today`, every report is as it was before that option, and takes no longer.
+17. A report says that today's placement can't be kept exactly when it's larger than the room.
 
 ## Other rules
 - A period goes as README.md says.

@@ -69,7 +69,12 @@ The gain is the recommended placement's output less today's. Any gain counts, ev
 
 The spaces left unused, each station's time and the trials all follow the recommended placement. The two tables of placements are the same as without `--today`. With `--exact`, today's output is also given as a fraction.
 
-**If today's placement has more spaces than `--room`,** it's never recommended, and a line on standard error says so. The report gives the best placement that fits, so the gain may be zero, or a loss with a minus sign. To compare with all the racks that you have, make `--room` at least today's total.
+**If today's placement has more spaces than `--room`,** it's solved but never recommended. The report gives the best placement that fits, so the gain may be a loss, and the next line says why. With `--room 6 --today 4+4+4`:
+
+    Gain from moving: -0.022320 carts a period
+    Today's placement can't be kept: it has 12 spaces, and the room holds 6
+
+If the two tie exactly, the first of those lines is just `Gain from moving: none`. To compare with all the racks that you have, make `--room` at least today's total, which a line on standard error gives.
 
 ## Slow stations
 

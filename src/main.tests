@@ -1295,10 +1295,11 @@ test "today's placement is never kept if it doesn't fit, and moving may be a los
     each(("2+2", 4, "0.738219", "-0.014965"), ("4+0", 4, "0.727625", "-0.004371"))
   added =
     "Today's placement: {today}, {output} carts a period\nGain from moving: {gain} carts a period"
+  reason = "Today's placement can't be kept: it has {needed} spaces, and the room holds 2"
   with_tool(() => {
     usual = run_command("- --room 2", input: sheet).stdout
     expect run_command("- --room 2 --today {today}", input: sheet) == CommandResult {
-      stdout: usual.replace("Best repair", "{added}\nBest repair"),
+      stdout: usual.replace("Best repair", "{added}\n{reason}\nBest repair"),
       stderr: too_little_room(needed),
     }
   })
@@ -1308,12 +1309,13 @@ test "today's placement isn't kept on a tie either, if it doesn't fit" with scen
   with_tool(() => {
     outcome = run_command("line.csv --room 1 --today 1+1")
     expect outcome.exit_code == 0 and outcome.stderr == too_little_room(2)
-    expect outcome.stdout.lines()[..5] == [
+    expect outcome.stdout.lines()[..6] == [
       "Best placement: Cắt [0] Chà nhám [0] Sơn",
       "Output: 0.714286 carts a period",
       "Left unused: 1 space, which would add no output",
       "Today's placement: 1+1, 0.714286 carts a period",
-      "Gain from moving: +0.000000 carts a period",
+      "Gain from moving: none",
+      "Today's placement can't be kept: it has 2 spaces, and the room holds 1",
     ]
   })
 }
@@ -1331,6 +1333,7 @@ test "a large placement today brings the warning, even with little room" with sc
     }
 
     expect outcome.exit_code == 0 and outcome.stderr == too_little_room(3 * count) + expected
+    expect outcome.stdout.contains(" it has {3 * count} spaces, and the room holds 1\n")
   })
 }
 

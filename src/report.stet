@@ -53,12 +53,24 @@ fn Findings.recommendation(self) -> Text {
 fn Findings.move_from(self, today: Performance) -> Text {
   gain = if @survey.keeps_today() {
     "none, so keep today's placement"
+  } else if today.output().compare(@survey.recommended.output()) == 0 {
+    "none"
   } else {
     "{change(today.output(), @survey.recommended.output())} carts a period"
   }
 
   output = today.output().decimal(output_places)
-  "Today's placement: {label(today)}, {output} carts a period\nGain from moving: {gain}\n"
+  var text = "Today's placement: {label(today)}, {output} carts a period\n"
+  text.add("Gain from moving: {gain}\n")
+
+  total = today.spaces.sum()
+  if total > @room {
+    // spaces_in_words would write 1,200, which reads as a decimal beside the room's plain digits.
+    spaces = if total == 1 { "1 space" } else { "{total} spaces" }
+    text.add("Today's placement can't be kept: it has {spaces}, and the room holds {@room}\n")
+  }
+
+  text
 }
 
 fn Findings.best_improvement(self, advice: Advice) -> Text {

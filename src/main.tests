@@ -1,6 +1,7 @@
 import csv
 import random
 import server/scenarios { CommandResult, run_command, write_file }
+import ./samples { Gap }
 
 const lone_sander = "station,stop,restart\nCắt,0,1\nChà nhám,10%,1/4\nSơn,0,1\n"
 
@@ -1666,5 +1667,18 @@ test "a name that's on two lines, or has a tab, prints on one" with scenarios {
     """
   with_tool(() => {
     expect run_command("- --room 1", input: sheet) == CommandResult { stdout: expected }
+  })
+}
+
+test "white space inside a name prints as it is, or as one space if it has a line break or a tab" (
+  gaps: [Gap; 4],
+) with scenarios {
+  typed = gaps.map(gap => gap.text())
+  shown = gaps.map(gap => if gap.has_break_or_tab() { " " } else { gap.text() })
+  sheet = "station,stop,restart\nA,0,1\n\"{typed[0]}Chà{typed[1]}nhám{typed[2]}2{typed[3]}\",5%,20%\nC,0,1"
+  with_tool(() => {
+    report = run_command("- --room 0 --exact", input: sheet).stdout
+    expect report.count("Chà{shown[1]}nhám{shown[2]}2") == report.count("Chà")
+    expect report.contains("[0] Chà{shown[1]}nhám{shown[2]}2 [0]")
   })
 }

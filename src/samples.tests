@@ -46,3 +46,43 @@ pub fn FineLine.stations(self) -> List<Station> {
 }
 
 fn odds(ways_for: Int, ways_against: Int) -> Text { "{ways_for}/{ways_for + ways_against}" }
+
+// All of Unicode's white space. The tab and the line breaks come first.
+const white_space: List<Text> = [
+  "\t",
+  "\n",
+  "\u{b}",
+  "\u{c}",
+  "\r",
+  "\u{85}",
+  "\u{2028}",
+  "\u{2029}",
+  " ",
+  "\u{a0}",
+  "\u{1680}",
+  "\u{2000}",
+  "\u{2001}",
+  "\u{2002}",
+  "\u{2003}",
+  "\u{2004}",
+  "\u{2005}",
+  "\u{2006}",
+  "\u{2007}",
+  "\u{2008}",
+  "\u{2009}",
+  "\u{200a}",
+  "\u{202f}",
+  "\u{205f}",
+  "\u{3000}",
+]
+
+pub type Space = Size where it < white_space.size
+
+// A run of white space, which is never empty.
+pub data Gap { first: Space, more: [Space?; 2] }
+
+fn Gap.spaces(self) -> List<Space> { [@first] + @more.filter_map(space => space) }
+
+pub fn Gap.text(self) -> Text { @spaces().map(space => white_space[space]).join("") }
+
+pub fn Gap.has_break_or_tab(self) -> Bool { @spaces().any(space => space < 8) }

@@ -40,6 +40,8 @@ It goes on to compare each station's repair improvement, every placement of the 
 
 The file can be a spreadsheet's export in UTF-8, with commas or semicolons between its cells. The first row settles which, for the whole file: commas if they give a heading `station`, and otherwise semicolons. White space around a heading is ignored, no-break spaces included. Below the headings, a row whose cells are all empty or only white space is skipped.
 
+Inside a name, each run of white space that holds a line break or a tab prints as one space.
+
 A chance, a speed or a cut may have a decimal comma, as in `0,05` or `2,5%`. In a file with commas between its cells, such a cell has to be quoted. **Neither mark ever separates thousands,** so `1.000` and `1,000` are both one. A number with two marks is refused, and so is a fraction with any, such as `1/1.000`. The report always has decimal points.
 
 A whole or decimal number may also have an exponent of one to three digits, before any `%`, as in `1E-05`, `2,5e-1` or `5E+00%`. Its value is exact. A longer exponent is refused, and so is one in a fraction.

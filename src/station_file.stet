@@ -123,13 +123,27 @@ fn find_column(headings: [Text], name: Str) -> Size {
 }
 
 fn Columns.station_in(self, cells: [Text]) -> Station {
-  name = unicode.trim(cells[@name])
+  name = on_one_line(unicode.trim(cells[@name]))
   if name.is_empty() { fail Mistake.no_name }
   stop = parse_chance(cells[@stop]) else fail Mistake.bad_stop
   restart = parse_chance(cells[@restart]) else fail Mistake.bad_restart
   if restart.is_zero() { fail Mistake.never_restarts }
   speed: Chance = if @speed is some(at) { parse_speed(cells[at]) } else { Fraction(1, 1) }
   Station { name, stop, restart, speed }
+}
+
+// Each run of white space that has a line break or a tab becomes one space. Other runs are kept.
+fn on_one_line(name: Str) -> Text {
+  var rest = name, shown = ""
+  while not rest.is_empty() {
+    (word, after_word) = unicode.split_prefix_where(rest, char => not char.is_space())
+    (gap, after_gap) = unicode.split_prefix_where(after_word, char => char.is_space())
+    shown.add(word)
+    shown.add(if gap.has('\t') or gap.chars.any(is_line_break) { " " } else { gap })
+    rest = after_gap
+  }
+
+  shown
 }
 
 // Whether the row is also a station, but with other numbers, if the comma after one of its numbers

@@ -1682,3 +1682,18 @@ test "white space inside a name prints as it is, or as one space if it has a lin
     expect report.contains("[0] Chà{shown[1]}nhám{shown[2]}2 [0]")
   })
 }
+
+test "names that look alike are repeats, and an invisible one is no name" with scenarios {
+  repeat = "an earlier station has the same name"
+  (rows, message) = each(
+    ("Sand,2%,25%\nSand\u{200b},5%,20%\nFinish,3%,30%\n", "line 3: {repeat}"),
+    ("Cutting,2%,25%\nFine sanding,5%,20%\nfine  sanding,3%,30%\n", "line 4: {repeat}"),
+    (
+      "Cutting,2%,25%\n\u{200b} \u{2060},5%,20%\nFinishing,3%,30%\n",
+      "line 3: the station has no name",
+    ),
+  )
+  with_tool(() => {
+    expect run_command("- --room 1", input: "station,stop,restart\n{rows}") == refusal(message)
+  })
+}

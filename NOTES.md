@@ -14,15 +14,16 @@ These hold both with `--speeds` and without it. Without it, every speed is 1. Th
 6. Every figure is the line's exact long-run value. It's rounded only to be printed, never to be compared.
 7. The same stations, chances and speeds give the very same report, however the sheet was saved.
 8. A chance or a speed is read as exactly the number that's written, or is refused.
-9. Every file that was accepted before semicolons and decimal commas were read still gives the same report for the same command.
+9. Every file that was accepted before semicolons and decimal commas were read still gives the same report for the same command, apart from README.md's rules for comparing and printing names.
 10. Each station's speed times its working share is exactly the line's output.
 11. The line's output never exceeds the bottleneck's output on its own.
 12. No station's quicker work adds more output than the one that's named.
 13. If every speed is 1, `--speeds` only adds to the report, and changes none of its figures.
 14. Today's output is the line's exact output with today's spaces, and the gain from moving is the exact difference, rounded only to be printed.
 15. If today's placement fits the room, another is recommended only if it has a higher output, by however little.
-16. Without `--today`, every report is as it was before that option, and takes no longer.
+16. Without `--today`, every report is as it was before that option, apart from those rules for names, and takes no longer.
 17. A report says that today's placement can't be kept exactly when it's larger than the room.
+18. No two accepted names differ only in case, white space between words or invisible characters.
 
 ## Other rules
 - A period goes as README.md says.
@@ -34,7 +35,8 @@ These hold both with `--speeds` and without it. Without it, every speed is 1. Th
 - Among placements with exactly the same output, today's is recommended if it's one of them and fits the room. Otherwise it's the one that uses the fewest spaces, and then the one that has them furthest downstream: the fewest in the first waiting area, and then in the second. The two tables of placements take no notice of today's.
 - `--today` is whole numbers in the digits 0 to 9, joined by `+`, with one for each waiting area. Leading zeros are allowed, and the report drops them. Anything else exits with 2, and so does a number that's too large for `--room` to take (over 2^56).
 - If several stations' quicker repairs add exactly the same output, the one furthest upstream is named. If none adds any, none is named. The same goes for quicker work.
-- Every station needs a name of its own, ignoring case. The file has to have each of its three columns once, in any order, and with `--speeds` a fourth, `speed`. Other columns are ignored, whatever their headings, but every row needs a cell for each.
+- Accents count when names are compared, but not whether they were typed as one character or two. Letters that only look alike count as different, and so do control characters, which print as `�`. An invisible character that's left out of the comparison stays in the name.
+- The file has to have each of its three columns once, in any order, and with `--speeds` a fourth, `speed`. Other columns are ignored, whatever their headings, but every row needs a cell for each.
 - The first row alone settles what's between the cells. It's commas if reading that row with commas gives a heading `station`, and otherwise semicolons if reading it with those does. If neither does, the file is refused for what's wrong with it as a file of commas. Quoting works alike in both kinds, and the other mark is ordinary text.
 - White space is what Unicode calls so, which includes no-break spaces but not zero-width ones. It's ignored around a heading, a name and a chance.
 - A line break inside a cell is any character that Unicode says always ends a line: LF, CR, a vertical tab, a form feed, U+0085, U+2028 or U+2029. Line numbers count only LF and CR LF.

@@ -40,7 +40,7 @@ It goes on to compare each station's repair improvement, every placement of the 
 
 The file can be a spreadsheet's export in UTF-8, with commas or semicolons between its cells. The first row settles which, for the whole file: commas if they give a heading `station`, and otherwise semicolons. White space around a heading is ignored, no-break spaces included. Below the headings, a row whose cells are all empty or only white space is skipped.
 
-Inside a name, each run of white space that holds a line break or a tab prints as one space.
+Each station needs a name of its own. When names are compared, case is ignored, the invisible characters that Unicode calls default-ignorable are left out, and then each run of white space counts as one space, or as none at either end. A name that's then empty, or the same as an earlier one, is refused. Inside a name, each run of white space that holds a line break or a tab prints as one space.
 
 A chance, a speed or a cut may have a decimal comma, as in `0,05` or `2,5%`. In a file with commas between its cells, such a cell has to be quoted. **Neither mark ever separates thousands,** so `1.000` and `1,000` are both one. A number with two marks is refused, and so is a fraction with any, such as `1/1.000`. The report always has decimal points.
 

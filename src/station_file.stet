@@ -70,9 +70,7 @@ pub fn parse(text: Str, reads_speeds: Bool = false) -> Sheet {
     }
 
     station = columns.station_in(cells) catch mistake { fail Problem.bad_row(reader.line, mistake) }
-    if not names.add(unicode.name_key(station.name)) {
-      fail Problem.bad_row(reader.line, :repeated_name)
-    }
+    if not names.add(name_key(station.name)) { fail Problem.bad_row(reader.line, :repeated_name) }
 
     if cells.any(cell => cell.has(separator) and cell.chars.any(is_line_break)) {
       notes.push(Note { line_number: reader.line, doubt: :joined_lines })
@@ -124,12 +122,19 @@ fn find_column(headings: [Text], name: Str) -> Size {
 
 fn Columns.station_in(self, cells: [Text]) -> Station {
   name = on_one_line(unicode.trim(cells[@name]))
-  if name.is_empty() { fail Mistake.no_name }
+  if name_key(name).is_empty() { fail Mistake.no_name }
   stop = parse_chance(cells[@stop]) else fail Mistake.bad_stop
   restart = parse_chance(cells[@restart]) else fail Mistake.bad_restart
   if restart.is_zero() { fail Mistake.never_restarts }
   speed: Chance = if @speed is some(at) { parse_speed(cells[at]) } else { Fraction(1, 1) }
   Station { name, stop, restart, speed }
+}
+
+// Names are compared by their visible words. The invisible characters go first, since one may be
+// inside a run of white space, or between a letter and its accent.
+fn name_key(name: Str) -> Text {
+  visible = unicode.split_where(name, char => unicode.is_default_ignorable(char)).join("")
+  unicode.name_key(unicode.words(visible).join(" "))
 }
 
 // Each run of white space that has a line break or a tab becomes one space. Other runs are kept.

@@ -1,4 +1,5 @@
-import ./samples { number, station }
+import random
+import ./samples { furniture_line, number, station }
 
 fn is_warned(station_count: Size, digits: Size, room: Size) -> Bool {
   chance = "0.{"3".repeat(digits)}"
@@ -65,4 +66,28 @@ test "runs with speeds that were timed at under three seconds aren't" {
 
 test "the largest room and the longest speeds don't overflow the estimate" {
   expect is_warned_with_speeds(each(3, 4), each(0, 4), 4999, each(9, 21, 1 << 56))
+}
+
+// It ends in 7, so that it can't be reduced.
+fn random_chance(digits: Size, seed: Int) -> Text {
+  var rng = random.new(u64(seed)), chance = "0."
+  for _ in 1..digits { chance.add("{rng.below(10)}") }
+  "{chance}7"
+}
+
+fn random_line(station_count: Size, digits: Size) -> List<Station> {
+  List.filled_by(
+    station_count,
+    at => station(random_chance(digits, 2 * at), random_chance(digits, 2 * at + 1)),
+  )
+}
+
+fn line_with_sander(stop: Str) -> List<Station> {
+  [station("0.02", "0.25"), station(stop, "0.2"), station("0.03", "0.3")]
+}
+
+test "very long chances with no room, and one long chance with much room, are warned of" {
+  expect may_be_slow(random_line(4, 2500), 0, number("10%"))
+  expect may_be_slow(line_with_sander("0.0333333333333333"), 19, number("10%"))
+  expect not may_be_slow(furniture_line(), 9, number("10%"))
 }

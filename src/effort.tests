@@ -91,3 +91,64 @@ test "very long chances with no room, and one long chance with much room, are wa
   expect may_be_slow(line_with_sander("0.0333333333333333"), 19, number("10%"))
   expect not may_be_slow(furniture_line(), 9, number("10%"))
 }
+
+// These were timed with random digits, along the edge of the estimate. Each case has the number of
+// stations, the digits in each chance and the room, or else the digits in the sander's stop and
+// the room.
+test "any run that's as large as one that took over ten seconds is warned of" (
+  more_digits: u8,
+  more_room: u8,
+) {
+  (stations, room) = if each(true, false) {
+    (count, digits, timed_room) = each(
+      (4, 2000, 0),
+      (4, 940, 1),
+      (4, 500, 2),
+      (4, 250, 3),
+      (3, 2500, 1),
+      (3, 250, 6),
+      (3, 8, 18),
+    )
+    (random_line(count, digits + Int(more_digits)), timed_room)
+  } else {
+    (digits, timed_room) = each(
+      (1000, 6),
+      (100, 14),
+      (48, 15),
+      (37, 16),
+      (26, 17),
+      (24, 18),
+      (18, 19),
+      (14, 20),
+      (11, 21),
+    )
+    (line_with_sander(random_chance(digits + Int(more_digits), 0)), timed_room)
+  }
+
+  expect may_be_slow(stations, room + Int(more_room), number("10%"))
+}
+
+test "runs with random digits that took under three seconds aren't" {
+  (count, digits, room) =
+    each((4, 1000, 0), (4, 500, 1), (4, 6, 7), (3, 2395, 0), (3, 1161, 1), (3, 367, 3), (3, 8, 14))
+  expect not may_be_slow(random_line(count, digits), room, number("10%"))
+}
+
+test "nor are those with one long chance" {
+  (digits, room) = each((4999, 1), (2190, 3), (100, 10), (15, 15))
+  expect not may_be_slow(line_with_sander(random_chance(digits, 0)), room, number("10%"))
+}
+
+// Each case has the speeds, the digits in the sander's stop and the room.
+test "runs with speeds and one long chance that took over ten seconds are warned of" {
+  (speeds, digits, room) = each(
+    (["1", "1", "1"], 66, 13),
+    (["1", "0.8", "1"], 1770, 3),
+    (["1", "0.8", "1"], 260, 8),
+    (["1", "0.8", "1"], 45, 13),
+    (["0.9", "0.8", "0.7"], 66, 8),
+  )
+  var stations = line_with_sander(random_chance(digits, 0))
+  for at, edit bench in stations { bench.speed = number(speeds[at]) }
+  expect may_be_slow_with_speeds(stations, room, number("10%"), number("10%"))
+}

@@ -129,7 +129,7 @@ The room has no limit, but the time grows steeply with it, and with the digits i
 
 `--today` solves one more placement, which adds about a fifth to the time for 4+4+4 at room 12. One that's larger than the room can take most of the time: 6+6+6 takes about a minute and 190 MB by itself.
 
-With 15 digits in each number, as a spreadsheet may export them, a run takes about 25 times as long. If it may take more than about ten seconds, the command first says so on standard error.
+With 15 digits in each number, as a spreadsheet may export them, a run takes about 25 times as long. If it may take more than about ten seconds, the command first says so on standard error. That's an estimate from the room and the digits, so it can warn of a run that turns out to be quick, and on a slower machine it can come late.
 
 ## How a period goes
 

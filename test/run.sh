@@ -63,7 +63,13 @@ printf 'station;stop;restart\nCutting;0;1\nSanding;%s;%s\nFinishing;0;1\n' \
 expect_exit 0 "$PROGRAM" longest.csv --room 1 --exact --repair-cut "$longest"
 grep -qx 'Output = 1/2' out
 
-# This speed is as long, and a hair over a half.
+# With commas and no quotes, a number that long is two cells, and is noted.
+printf 'station,stop,restart,notes\nCutting,0,1,\nSanding,0,%s,1/2\nFinishing,0,1,\n' \
+  "$(printf '%04999d' 7)E-999%" > longest.csv
+expect_exit 0 "$PROGRAM" longest.csv --room 1
+expect_text err 'line 3: a number with a decimal comma has to be quoted'
+
+# This speed is as long as those, and a hair over a half.
 printf 'station;stop;restart;speed\nCutting;0;1;1\nSanding;%s;%s;%s\nFinishing;0;1;1\n' \
   "$longest" "$longest" "0,5$(printf '%04998d' 1)" > longest.csv
 expect_exit 0 "$PROGRAM" longest.csv --room 1 --speeds --speed-cut "$longest"

@@ -35,7 +35,7 @@ These hold both with `--speeds` and without it. Without it, every speed is 1. Th
 - Among placements with exactly the same output, today's is recommended if it's one of them and fits the room. Otherwise it's the one that uses the fewest spaces, and then the one that has them furthest downstream: the fewest in the first waiting area, and then in the second. The two tables of placements take no notice of today's.
 - `--today` is whole numbers in the digits 0 to 9, joined by `+`, with one for each waiting area. Leading zeros are allowed, and the report drops them. Anything else exits with 2, and so does a number that's too large for `--room` to take (over 2^56).
 - If several stations' quicker repairs add exactly the same output, the one furthest upstream is named. If none adds any, none is named. The same goes for quicker work.
-- Accents count when names are compared, but not whether they were typed as one character or two. Letters that only look alike count as different, and so do control characters, which print as `�`. An invisible character that's left out of the comparison stays in the name.
+- A space still differs from none when names are compared, so `Fine sanding` and `Finesanding` are two. Accents count too, but not whether they were typed as one character or two. Letters that only look alike count as different, and so do control characters, which print as `�`. An invisible character that's left out of the comparison stays in the name.
 - The file has to have each of its three columns once, in any order, and with `--speeds` a fourth, `speed`. Other columns are ignored, whatever their headings, but every row needs a cell for each.
 - The first row alone settles what's between the cells. It's commas if reading that row with commas gives a heading `station`, and otherwise semicolons if reading it with those does. If neither does, the file is refused for what's wrong with it as a file of commas. Quoting works alike in both kinds, and the other mark is ordinary text.
 - White space is what Unicode calls so, which includes no-break spaces but not zero-width ones. It's ignored around a heading, a name and a chance.

@@ -182,5 +182,7 @@ The proofs are about the figures that the command works out, and not the text of
 - Reading the file's separator, headings, rows and cells, reading the command line and the numbers in `--today`, passing what was read to the proved code, and the exit codes. Generated sheets are saved with either separator, empty rows and every notation, and have to give the same report.
 - That the trials use the recommended placement and the right cut, and that each gain, including the gain from moving, subtracts the right two outputs and has the right sign.
 - That with every speed 1, `--speeds` only adds to the report.
-- The warning of a long wait, which is an estimate from timed runs, and the note that today's placement doesn't fit the room.
+- The two notes on rows that look misread, and comparing and printing names. Generated sheets have stray quote marks, unquoted decimal commas, and names with every kind of white space and with invisible characters.
+- That the report says today's placement can't be kept exactly when it's larger than the room, and the line on standard error that goes with it.
+- The warning of a long wait, which is an estimate from timed runs.
 - Writing the report: sorting the placements best first, reaching lowest terms, turning a figure into decimals or a percentage, and putting it in its place. Whole reports are compared with ones that were worked out by hand or by a separate program.

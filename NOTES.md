@@ -24,6 +24,7 @@ These hold both with `--speeds` and without it. Without it, every speed is 1. Th
 16. Without `--today`, every report is as it was before that option, apart from those rules for names, and takes no longer.
 17. A report says that today's placement can't be kept exactly when it's larger than the room.
 18. No two accepted names differ only in case, white space between words or invisible characters.
+19. Every file that was accepted before the notes on misread rows keeps its report, apart from the rules for names and the lines on a placement that's larger than the room. No note changes a report or an exit code.
 
 ## Other rules
 - A period goes as README.md says.

@@ -110,8 +110,8 @@ fn has_column(text: Str, separator: csv.Separator, name: Str) -> Bool {
 fn column_name(heading: Str) -> Text { unicode.trim(heading).lower_ascii() }
 
 fn find_column(headings: [Text], name: Str) -> Size {
-  // A heading with only ASCII spaces around it comes first. Files that also have the same name with
-  // a no-break space have always been accepted, and have to keep their reports (NOTES.md, rule 9).
+  // A heading with only ASCII spaces around it comes first. A sheet may have another column whose
+  // heading differs only by a no-break space, and the planner couldn't see why that's a repeat.
   plain_names = headings.map(heading => heading.trim().lower_ascii())
   names = if plain_names.has(name) { plain_names } else { headings.map(column_name) }
 

@@ -9,37 +9,18 @@ fn with_tool(scene: fn()) {
   scenarios.run(main, autostart: false, files: [("line.csv", lone_sander)], scene)
 }
 
+const saved_reports = embed "end_to_end/reports/"
+
+// Whole reports are kept as files in end_to_end/reports, just as the command prints them.
+fn saved_report(name: Str) -> Text {
+  (_, contents) = saved_reports.first_where(file => file.0 == "{name}.txt")
+    else panic("the test names a file in end_to_end/reports")
+  contents.utf8() else panic("a report is UTF-8")
+}
+
 // The sander works for 10 periods on average and is then broken for 4, or for 2 once improved.
 test "a report that can be checked by hand" with scenarios {
-  expected = """
-    Best placement: Cắt [0] Chà nhám [0] Sơn
-    Output: 0.714286 carts a period
-    Left unused: 1 space, which would add no output
-    Best repair improvement: Chà nhám, +0.119048 carts a period
-
-    Each station's time, with the best placement
-    Station   Working  Broken  Blocked  Starved
-    Cắt        71.43%   0.00%   28.57%    0.00%
-    Chà nhám   71.43%  28.57%    0.00%    0.00%
-    Sơn        71.43%   0.00%    0.00%   28.57%
-
-    If one station's repairs took 50.00% less time, with the best placement
-    Station   Restart  Improved    Output       Gain
-    Cắt       100.00%   100.00%  0.714286  +0.000000
-    Chà nhám   25.00%    50.00%  0.833333  +0.119048
-    Sơn       100.00%   100.00%  0.714286  +0.000000
-
-    Every placement of 1 space, best first
-    Spaces    Output  Mean blocked  Mean starved
-    0+1     0.714286         9.52%         9.52%
-    1+0     0.714286         9.52%         9.52%
-
-    The best placement of each number of spaces, from none to 1
-    Spaces    Output  Mean blocked  Mean starved
-    0+0     0.714286         9.52%         9.52%
-    0+1     0.714286         9.52%         9.52%
-
-    """
+  expected = saved_report("lone_sander")
   with_tool(() => {
     expect run_command("line.csv --room 1 --repair-cut 1/2") == CommandResult { stdout: expected }
     expect run_command("- --room 1 --repair-cut 50%", input: lone_sander).stdout == expected
@@ -56,41 +37,7 @@ test "a four-station report in full" with scenarios {
     Assembly,1%,50%
     Finishing,3%,30%
     """
-  expected = """
-    Best placement: Cutting [0] Sanding [2] Assembly [0] Finishing
-    Output: 0.717559 carts a period
-    Best repair improvement: Sanding, +0.012850 carts a period
-
-    Each station's time, with the best placement
-    Station    Working  Broken  Blocked  Starved
-    Cutting     71.76%   5.74%   22.50%    0.00%
-    Sanding     71.76%  17.94%    4.74%    5.56%
-    Assembly    71.76%   1.44%    6.86%   19.95%
-    Finishing   71.76%   7.18%    0.00%   21.07%
-
-    If one station's repairs took 10.00% less time, with the best placement
-    Station    Restart  Improved    Output       Gain
-    Cutting     25.00%    27.78%  0.721548  +0.003989
-    Sanding     20.00%    22.22%  0.730409  +0.012850
-    Assembly    50.00%    55.56%  0.718370  +0.000811
-    Finishing   30.00%    33.33%  0.722138  +0.004579
-
-    Every placement of 2 spaces, best first
-    Spaces    Output  Mean blocked  Mean starved
-    0+2+0   0.717559         8.53%        11.64%
-    0+1+1   0.716967         8.14%        12.10%
-    1+1+0   0.716237         8.93%        11.39%
-    1+0+1   0.714501         8.60%        11.91%
-    0+0+2   0.714281         7.97%        12.57%
-    2+0+0   0.709486         9.57%        11.50%
-
-    The best placement of each number of spaces, from none to 2
-    Spaces    Output  Mean blocked  Mean starved
-    0+0+0   0.693814         9.89%        12.93%
-    0+1+0   0.707635         9.10%        12.18%
-    0+2+0   0.717559         8.53%        11.64%
-
-    """
+  expected = saved_report("chairs")
   with_tool(() => {
     expect run_command("- --room 2", input: stations) == CommandResult { stdout: expected }
   })
@@ -99,39 +46,12 @@ test "a four-station report in full" with scenarios {
 // These fractions come from a separate program that uses plain Gaussian elimination.
 test "--exact adds the results as fractions in lowest terms" with scenarios {
   stations = "station,stop,restart\nA,1/2,1/2\nB,1/2,1/4\nC,1/4,1\n"
-  fractions = """
-    Exact fractions
-    Output = 7936/26649
-    A working = 7936/26649
-    A broken = 7936/26649
-    A blocked = 10777/26649
-    A starved = 0
-    Output with A improved = 4664/14683
-    B working = 7936/26649
-    B broken = 15872/26649
-    B blocked = 37/1269
-    B starved = 688/8883
-    Output with B improved = 2560/6281
-    C working = 7936/26649
-    C broken = 1984/26649
-    C blocked = 0
-    C starved = 16729/26649
-    Output with C improved = 7936/26649
-    1+0 output = 7936/26649
-    1+0 mean blocked = 11554/79947
-    1+0 mean starved = 18793/79947
-    0+1 output = 7205/25948
-    0+1 mean blocked = 2887/19461
-    0+1 mean starved = 2181/7984
-    0+0 output = 80/293
-    0+0 mean blocked = 46/293
-    0+0 mean starved = 241/879
-    """
+  fractions = saved_report("exact_fractions")
   with_tool(() => {
     rounded = run_command("- --room 1 --repair-cut 1/2", input: stations).stdout
     expect rounded.starts_with("Best placement: A [1] B [0] C\nOutput: 0.297797 carts a period\n")
     expect run_command("- --room 1 --repair-cut 1/2 --exact", input: stations)
-      == CommandResult { stdout: "{rounded}\n{fractions}\n" }
+      == CommandResult { stdout: "{rounded}\n{fractions}" }
   })
 }
 
@@ -226,41 +146,7 @@ test "a sheet that's saved with Vietnamese settings" with scenarios {
     + "Lắp, dán;1/100;50,0%;\r\n"
     + "Sơn;2,5%;0,3;\r\n"
     + ";;;\r\n"
-  expected = """
-    Best placement: Cắt [0] Chà nhám [2] Lắp, dán [0] Sơn
-    Output: 0.723393 carts a period
-    Best repair improvement: Chà nhám, +0.013101 carts a period
-
-    Each station's time, with the best placement
-    Station   Working  Broken  Blocked  Starved
-    Cắt        72.34%   5.79%   21.87%    0.00%
-    Chà nhám   72.34%  18.08%    3.97%    5.61%
-    Lắp, dán   72.34%   1.45%    5.76%   20.45%
-    Sơn        72.34%   6.03%    0.00%   21.63%
-
-    If one station's repairs took 10.00% less time, with the best placement
-    Station   Restart  Improved    Output       Gain
-    Cắt        25.00%    27.78%  0.727464  +0.004071
-    Chà nhám   20.00%    22.22%  0.736494  +0.013101
-    Lắp, dán   50.00%    55.56%  0.724205  +0.000812
-    Sơn        30.00%    33.33%  0.727241  +0.003848
-
-    Every placement of 2 spaces, best first
-    Spaces    Output  Mean blocked  Mean starved
-    0+2+0   0.723393         7.90%        11.92%
-    1+1+0   0.723051         8.24%        11.62%
-    0+1+1   0.722538         7.58%        12.34%
-    1+0+1   0.720944         7.99%        12.10%
-    0+0+2   0.719555         7.47%        12.78%
-    2+0+0   0.717338         8.83%        11.67%
-
-    The best placement of each number of spaces, from none to 2
-    Spaces    Output  Mean blocked  Mean starved
-    0+0+0   0.701517         9.17%        13.08%
-    0+1+0   0.714332         8.42%        12.40%
-    0+2+0   0.723393         7.90%        11.92%
-
-    """
+  expected = saved_report("vietnamese_settings")
   with_tool(() => {
     write_file("line.csv", sheet)
     expect run_command("line.csv --room 2") == CommandResult { stdout: expected }
@@ -274,34 +160,7 @@ test "a sheet with commas, quoted decimal commas and empty rows" with scenarios 
     + ",Sand,\"5,0%\",0.2\n"
     + ",Finish,\"0,01\",\"1,000\"\n"
     + ",,,\n"
-  expected = """
-    Best placement: Cut; trim [1] Sand [0] Finish
-    Output: 0.757402 carts a period
-    Best repair improvement: Sand, +0.018231 carts a period
-
-    Each station's time, with the best placement
-    Station    Working  Broken  Blocked  Starved
-    Cut; trim   75.74%   6.06%   18.20%    0.00%
-    Sand        75.74%  18.94%    0.71%    4.62%
-    Finish      75.74%   0.76%    0.00%   23.50%
-
-    If one station's repairs took 12.50% less time, with the best placement
-    Station    Restart  Improved    Output       Gain
-    Cut; trim   25.00%    28.57%  0.762962  +0.005559
-    Sand        20.00%    22.86%  0.775633  +0.018231
-    Finish     100.00%   100.00%  0.757402  +0.000000
-
-    Every placement of 1 space, best first
-    Spaces    Output  Mean blocked  Mean starved
-    1+0     0.757402         6.30%         9.37%
-    0+1     0.752709         6.26%         9.94%
-
-    The best placement of each number of spaces, from none to 1
-    Spaces    Output  Mean blocked  Mean starved
-    0+0     0.748049         6.64%        10.08%
-    1+0     0.757402         6.30%         9.37%
-
-    """
+  expected = saved_report("quoted_decimal_commas")
   with_tool(() => {
     expect run_command("- --room 1 --repair-cut 12,5%", input: sheet)
       == CommandResult { stdout: expected }
@@ -313,53 +172,7 @@ test "a sheet with exponents, and quoted headings that have no-break spaces" wit
     + "2,5e-1;Cut;1E-05\n"
     + "2E1%;\"Sand; fine\";5E+00%\n"
     + "1,00E+00;Finish;0E-999\n"
-  expected = """
-    Best placement: Cut [0] Sand; fine [0] Finish
-    Output: 0.799975 carts a period
-    Best repair improvement: Sand; fine, +0.033331 carts a period
-
-    Each station's time, with the best placement
-    Station     Working  Broken  Blocked  Starved
-    Cut          80.00%   0.00%   20.00%    0.00%
-    Sand; fine   80.00%  20.00%    0.00%    0.00%
-    Finish       80.00%   0.00%    0.00%   20.00%
-
-    If one station's repairs took 20.00% less time, with the best placement
-    Station     Restart  Improved    Output       Gain
-    Cut          25.00%    31.25%  0.799980  +0.000005
-    Sand; fine   20.00%    25.00%  0.833306  +0.033331
-    Finish      100.00%   100.00%  0.799975  +0.000000
-
-    Every placement of 0 spaces, best first
-    Spaces    Output  Mean blocked  Mean starved
-    0+0     0.799975         6.67%         6.67%
-
-    The best placement of each number of spaces, from none to 0
-    Spaces    Output  Mean blocked  Mean starved
-    0+0     0.799975         6.67%         6.67%
-
-    Exact fractions
-    Output = 800000/1000031
-    Cut working = 800000/1000031
-    Cut broken = 32/1000031
-    Cut blocked = 199999/1000031
-    Cut starved = 0
-    Output with Cut improved = 4500000/5625139
-    Sand; fine working = 800000/1000031
-    Sand; fine broken = 200000/1000031
-    Sand; fine blocked = 0
-    Sand; fine starved = 31/1000031
-    Output with Sand; fine improved = 437500/525017
-    Finish working = 800000/1000031
-    Finish broken = 0
-    Finish blocked = 0
-    Finish starved = 200031/1000031
-    Output with Finish improved = 800000/1000031
-    0+0 output = 800000/1000031
-    0+0 mean blocked = 199999/3000093
-    0+0 mean starved = 200062/3000093
-
-    """
+  expected = saved_report("exponents")
   with_tool(() => {
     write_file("line.csv", sheet)
     expect run_command("line.csv --room 0 --exact --repair-cut 2E-1")
@@ -447,36 +260,7 @@ test "the report is the same however the sheet was saved" (
 test "without --speeds, a speed column only brings a note" with scenarios {
   sheet =
     "station,stop,restart,speed\nCutting,2%,25%,quick\nSanding,5%,20%,1/2\nFinishing,3%,30%,\n"
-  expected = """
-    Best placement: Cutting [1] Sanding [1] Finishing
-    Output: 0.723254 carts a period
-    Best repair improvement: Sanding, +0.013120 carts a period
-
-    Each station's time, with the best placement
-    Station    Working  Broken  Blocked  Starved
-    Cutting     72.33%   5.79%   21.89%    0.00%
-    Sanding     72.33%  18.08%    5.27%    4.32%
-    Finishing   72.33%   7.23%    0.00%   20.44%
-
-    If one station's repairs took 10.00% less time, with the best placement
-    Station    Restart  Improved    Output       Gain
-    Cutting     25.00%    27.78%  0.727208  +0.003954
-    Sanding     20.00%    22.22%  0.736375  +0.013120
-    Finishing   30.00%    33.33%  0.728197  +0.004943
-
-    Every placement of 2 spaces, best first
-    Spaces    Output  Mean blocked  Mean starved
-    1+1     0.723254         9.05%         8.26%
-    0+2     0.723140         8.63%         8.69%
-    2+0     0.718537         9.76%         8.08%
-
-    The best placement of each number of spaces, from none to 2
-    Spaces    Output  Mean blocked  Mean starved
-    0+0     0.702800        10.27%         9.38%
-    0+1     0.714534         9.33%         8.98%
-    1+1     0.723254         9.05%         8.26%
-
-    """
+  expected = saved_report("three_benches")
   note = "carts: the speed column is ignored; --speeds would use it\n"
   with_tool(() => {
     expect run_command("- --room 2", input: sheet)
@@ -512,50 +296,7 @@ test "a slow Assembly's report in full" with scenarios {
     Assembly,1%,50%,4/6
     Finishing,3%,30%,1
     """
-  expected = """
-    Best placement: Cutting [0] Sanding [2] Assembly [0] Finishing
-    Output: 0.560913 carts a period
-    Best repair improvement: Sanding, +0.006900 carts a period
-    Best speed improvement: Assembly, +0.044449 carts a period
-    Bottleneck: Assembly, 0.653595 carts a period on its own
-
-    Each station's time, with the best placement
-    Station    Working  Broken  Blocked  Starved
-    Cutting     56.09%   4.49%   39.42%    0.00%
-    Sanding     56.09%  14.02%   25.54%    4.35%
-    Assembly    84.14%   1.68%    4.73%    9.45%
-    Finishing   56.09%   5.61%    0.00%   38.30%
-
-    If one station's repairs took 10.00% less time, with the best placement
-    Station    Restart  Improved    Output       Gain
-    Cutting     25.00%    27.78%  0.562954  +0.002042
-    Sanding     20.00%    22.22%  0.567813  +0.006900
-    Assembly    50.00%    55.56%  0.561793  +0.000880
-    Finishing   30.00%    33.33%  0.563859  +0.002946
-
-    If one station's carts took 10.00% less time, with the best placement
-    Station      Speed  Improved    Output       Gain
-    Cutting    100.00%   100.00%  0.560913  +0.000000
-    Sanding    100.00%   100.00%  0.560913  +0.000000
-    Assembly    66.67%    74.07%  0.605362  +0.044449
-    Finishing  100.00%   100.00%  0.560913  +0.000000
-
-    Every placement of 2 spaces, best first
-    Spaces    Output  Mean blocked  Mean starved
-    0+2+0   0.560913        17.42%        13.02%
-    0+1+1   0.555217        17.29%        13.87%
-    1+1+0   0.550769        18.36%        13.34%
-    1+0+1   0.540264        18.52%        14.48%
-    0+0+2   0.539020        17.97%        15.20%
-    2+0+0   0.535166        19.50%        14.14%
-
-    The best placement of each number of spaces, from none to 2
-    Spaces    Output  Mean blocked  Mean starved
-    0+0+0   0.524221        19.53%        15.46%
-    0+1+0   0.545651        18.30%        14.04%
-    0+2+0   0.560913        17.42%        13.02%
-
-    """
+  expected = saved_report("slow_assembly")
   with_tool(() => {
     write_file("line.csv", sheet)
     expect run_command("line.csv --room 2 --speeds") == CommandResult { stdout: expected }
@@ -584,74 +325,7 @@ test "a lone slow station's report, with its fractions" with scenarios {
     Sanding,0,1,1/2
     Finishing,0,1,1
     """
-  expected = """
-    Best placement: Cutting [0] Sanding [0] Finishing
-    Output: 0.500000 carts a period
-    Left unused: 1 space, which would add no output
-    Best repair improvement: none adds output
-    Best speed improvement: Sanding, +0.055556 carts a period
-    Bottleneck: Sanding, 0.500000 carts a period on its own
-
-    Each station's time, with the best placement
-    Station    Working  Broken  Blocked  Starved
-    Cutting     50.00%   0.00%   50.00%    0.00%
-    Sanding    100.00%   0.00%    0.00%    0.00%
-    Finishing   50.00%   0.00%    0.00%   50.00%
-
-    If one station's repairs took 10.00% less time, with the best placement
-    Station    Restart  Improved    Output       Gain
-    Cutting    100.00%   100.00%  0.500000  +0.000000
-    Sanding    100.00%   100.00%  0.500000  +0.000000
-    Finishing  100.00%   100.00%  0.500000  +0.000000
-
-    If one station's carts took 10.00% less time, with the best placement
-    Station      Speed  Improved    Output       Gain
-    Cutting    100.00%   100.00%  0.500000  +0.000000
-    Sanding     50.00%    55.56%  0.555556  +0.055556
-    Finishing  100.00%   100.00%  0.500000  +0.000000
-
-    Every placement of 1 space, best first
-    Spaces    Output  Mean blocked  Mean starved
-    0+1     0.500000        16.67%        16.67%
-    1+0     0.500000        16.67%        16.67%
-
-    The best placement of each number of spaces, from none to 1
-    Spaces    Output  Mean blocked  Mean starved
-    0+0     0.500000        16.67%        16.67%
-    0+1     0.500000        16.67%        16.67%
-
-    Exact fractions
-    Output = 1/2
-    Bottleneck output = 1/2
-    Cutting working = 1/2
-    Cutting broken = 0
-    Cutting blocked = 1/2
-    Cutting starved = 0
-    Output with Cutting improved = 1/2
-    Output with Cutting faster = 1/2
-    Sanding working = 1
-    Sanding broken = 0
-    Sanding blocked = 0
-    Sanding starved = 0
-    Output with Sanding improved = 1/2
-    Output with Sanding faster = 5/9
-    Finishing working = 1/2
-    Finishing broken = 0
-    Finishing blocked = 0
-    Finishing starved = 1/2
-    Output with Finishing improved = 1/2
-    Output with Finishing faster = 1/2
-    0+1 output = 1/2
-    0+1 mean blocked = 1/6
-    0+1 mean starved = 1/6
-    1+0 output = 1/2
-    1+0 mean blocked = 1/6
-    1+0 mean starved = 1/6
-    0+0 output = 1/2
-    0+0 mean blocked = 1/6
-    0+0 mean starved = 1/6
-
-    """
+  expected = saved_report("lone_slow_station")
   with_tool(() => {
     write_file("line.csv", sheet)
     expect run_command("line.csv --room 1 --speeds --exact") == CommandResult { stdout: expected }
@@ -665,65 +339,7 @@ test "two equally slow stations, and a speed cut of a quarter" with scenarios {
     Sanding,0,1,1
     Finishing,0,1,1/2
     """
-  expected = """
-    Best placement: Cutting [0] Sanding [0] Finishing
-    Output: 0.375000 carts a period
-    Best repair improvement: none adds output
-    Best speed improvement: Cutting, +0.059783 carts a period
-    Bottleneck: Cutting, 0.500000 carts a period on its own
-
-    Each station's time, with the best placement
-    Station    Working  Broken  Blocked  Starved
-    Cutting     75.00%   0.00%   25.00%    0.00%
-    Sanding     37.50%   0.00%   25.00%   37.50%
-    Finishing   75.00%   0.00%    0.00%   25.00%
-
-    If one station's repairs took 10.00% less time, with the best placement
-    Station    Restart  Improved    Output       Gain
-    Cutting    100.00%   100.00%  0.375000  +0.000000
-    Sanding    100.00%   100.00%  0.375000  +0.000000
-    Finishing  100.00%   100.00%  0.375000  +0.000000
-
-    If one station's carts took 25.00% less time, with the best placement
-    Station      Speed  Improved    Output       Gain
-    Cutting     50.00%    66.67%  0.434783  +0.059783
-    Sanding    100.00%   100.00%  0.375000  +0.000000
-    Finishing   50.00%    66.67%  0.434783  +0.059783
-
-    Every placement of 0 spaces, best first
-    Spaces    Output  Mean blocked  Mean starved
-    0+0     0.375000        16.67%        20.83%
-
-    The best placement of each number of spaces, from none to 0
-    Spaces    Output  Mean blocked  Mean starved
-    0+0     0.375000        16.67%        20.83%
-
-    Exact fractions
-    Output = 3/8
-    Bottleneck output = 1/2
-    Cutting working = 3/4
-    Cutting broken = 0
-    Cutting blocked = 1/4
-    Cutting starved = 0
-    Output with Cutting improved = 3/8
-    Output with Cutting faster = 10/23
-    Sanding working = 3/8
-    Sanding broken = 0
-    Sanding blocked = 1/4
-    Sanding starved = 3/8
-    Output with Sanding improved = 3/8
-    Output with Sanding faster = 3/8
-    Finishing working = 3/4
-    Finishing broken = 0
-    Finishing blocked = 0
-    Finishing starved = 1/4
-    Output with Finishing improved = 3/8
-    Output with Finishing faster = 10/23
-    0+0 output = 3/8
-    0+0 mean blocked = 1/6
-    0+0 mean starved = 5/24
-
-    """
+  expected = saved_report("two_slow_stations")
   with_tool(() => {
     write_file("line.csv", sheet)
     expect run_command("line.csv --room 0 --speeds --speed-cut 1/4 --exact")
@@ -737,46 +353,7 @@ test "speeds in a sheet with semicolons, and both cuts" with scenarios {
     + ";;;\r\n"
     + "80%;Sanding;0,05;0,4\r\n"
     + "7,5E-1;Finishing;0,01;0,6\r\n"
-  expected = """
-    Best placement: Cutting [1] Sanding [2] Finishing
-    Output: 0.630355 carts a period
-    Best repair improvement: Sanding, +0.028981 carts a period
-    Best speed improvement: Sanding, +0.041215 carts a period
-    Bottleneck: Sanding, 0.711111 carts a period on its own
-
-    Each station's time, with the best placement
-    Station    Working  Broken  Blocked  Starved
-    Cutting     70.04%   5.60%   24.36%    0.00%
-    Sanding     78.79%   9.85%    6.02%    5.34%
-    Finishing   84.05%   1.40%    0.00%   14.55%
-
-    If one station's repairs took 50.00% less time, with the best placement
-    Station    Restart  Improved    Output       Gain
-    Cutting     25.00%    50.00%  0.645712  +0.015357
-    Sanding     40.00%    80.00%  0.659337  +0.028981
-    Finishing   60.00%   100.00%  0.633022  +0.002667
-
-    If one station's carts took 12.50% less time, with the best placement
-    Station     Speed  Improved    Output       Gain
-    Cutting    90.00%   100.00%  0.640105  +0.009749
-    Sanding    80.00%    91.43%  0.671570  +0.041215
-    Finishing  75.00%    85.71%  0.658457  +0.028102
-
-    Every placement of 3 spaces, best first
-    Spaces    Output  Mean blocked  Mean starved
-    1+2     0.630355        10.13%         6.63%
-    2+1     0.619562        11.79%         6.39%
-    0+3     0.617373         9.56%         8.91%
-    3+0     0.581100        15.61%         7.65%
-
-    The best placement of each number of spaces, from none to 3
-    Spaces    Output  Mean blocked  Mean starved
-    0+0     0.544340        16.32%        11.80%
-    0+1     0.588269        12.25%        10.06%
-    1+1     0.610917        11.95%         7.37%
-    1+2     0.630355        10.13%         6.63%
-
-    """
+  expected = saved_report("speeds_with_semicolons")
   with_tool(() => {
     write_file("line.csv", sheet)
     expect run_command("line.csv --room 3 --speeds --speed-cut 12,5% --repair-cut 50%")
@@ -791,44 +368,7 @@ test "with every speed 1, no quicker work adds output" with scenarios {
     Sanding,5%,20%,100%
     Finishing,3%,30%,4/4
     """
-  expected = """
-    Best placement: Cutting [1] Sanding [1] Finishing
-    Output: 0.723254 carts a period
-    Best repair improvement: Sanding, +0.013120 carts a period
-    Best speed improvement: none adds output
-    Bottleneck: Sanding, 0.800000 carts a period on its own
-
-    Each station's time, with the best placement
-    Station    Working  Broken  Blocked  Starved
-    Cutting     72.33%   5.79%   21.89%    0.00%
-    Sanding     72.33%  18.08%    5.27%    4.32%
-    Finishing   72.33%   7.23%    0.00%   20.44%
-
-    If one station's repairs took 10.00% less time, with the best placement
-    Station    Restart  Improved    Output       Gain
-    Cutting     25.00%    27.78%  0.727208  +0.003954
-    Sanding     20.00%    22.22%  0.736375  +0.013120
-    Finishing   30.00%    33.33%  0.728197  +0.004943
-
-    If one station's carts took 10.00% less time, with the best placement
-    Station      Speed  Improved    Output       Gain
-    Cutting    100.00%   100.00%  0.723254  +0.000000
-    Sanding    100.00%   100.00%  0.723254  +0.000000
-    Finishing  100.00%   100.00%  0.723254  +0.000000
-
-    Every placement of 2 spaces, best first
-    Spaces    Output  Mean blocked  Mean starved
-    1+1     0.723254         9.05%         8.26%
-    0+2     0.723140         8.63%         8.69%
-    2+0     0.718537         9.76%         8.08%
-
-    The best placement of each number of spaces, from none to 2
-    Spaces    Output  Mean blocked  Mean starved
-    0+0     0.702800        10.27%         9.38%
-    0+1     0.714534         9.33%         8.98%
-    1+1     0.723254         9.05%         8.26%
-
-    """
+  expected = saved_report("every_speed_one")
   with_tool(() => {
     write_file("line.csv", sheet)
     expect run_command("line.csv --room 2 --speeds") == CommandResult { stdout: expected }
@@ -909,54 +449,7 @@ test "--today adds today's output and the gain from moving" with scenarios {
     Assembly,1%,50%
     Finishing,3%,30%
     """
-  expected = """
-    Best placement: Cutting [1] Sanding [2] Assembly [1] Finishing
-    Output: 0.733389 carts a period
-    Today's placement: 1+1+2, 0.732295 carts a period
-    Gain from moving: +0.001095 carts a period
-    Best repair improvement: Sanding, +0.013340 carts a period
-
-    Each station's time, with the best placement
-    Station    Working  Broken  Blocked  Starved
-    Cutting     73.34%   5.87%   20.79%    0.00%
-    Sanding     73.34%  18.33%    3.91%    4.42%
-    Assembly    73.34%   1.47%    5.42%   19.77%
-    Finishing   73.34%   7.33%    0.00%   19.33%
-
-    If one station's repairs took 10.00% less time, with the best placement
-    Station    Restart  Improved    Output       Gain
-    Cutting     25.00%    27.78%  0.737381  +0.003992
-    Sanding     20.00%    22.22%  0.746729  +0.013340
-    Assembly    50.00%    55.56%  0.734198  +0.000809
-    Finishing   30.00%    33.33%  0.737744  +0.004354
-
-    Every placement of 4 spaces, best first
-    Spaces    Output  Mean blocked  Mean starved
-    1+2+1   0.733389         7.53%        10.88%
-    1+3+0   0.733253         7.94%        10.48%
-    2+2+0   0.732309         8.24%        10.29%
-    1+1+2   0.732295         7.28%        11.25%
-    2+1+1   0.731917         7.86%        10.72%
-    0+3+1   0.730936         7.36%        11.32%
-    0+4+0   0.730581         7.78%        10.94%
-    0+2+2   0.730468         7.07%        11.66%
-    2+0+2   0.729513         7.67%        11.17%
-    1+0+3   0.729318         7.20%        11.66%
-    0+1+3   0.728947         6.91%        11.99%
-    3+1+0   0.727615         8.71%        10.35%
-    3+0+1   0.726073         8.37%        10.85%
-    0+0+4   0.725461         6.92%        12.37%
-    4+0+0   0.718389         9.38%        10.69%
-
-    The best placement of each number of spaces, from none to 4
-    Spaces    Output  Mean blocked  Mean starved
-    0+0+0   0.693814         9.89%        12.93%
-    0+1+0   0.707635         9.10%        12.18%
-    0+2+0   0.717559         8.53%        11.64%
-    1+2+0   0.725961         8.37%        10.87%
-    1+2+1   0.733389         7.53%        10.88%
-
-    """
+  expected = saved_report("today_moved")
   with_tool(() => {
     write_file("line.csv", sheet)
     expect run_command("line.csv --room 4 --today 1+1+2") == CommandResult { stdout: expected }
@@ -970,40 +463,7 @@ test "the report follows today's placement if it ties with the best" with scenar
     Sanding,5%,20%
     Finishing,5%,20%
     """
-  expected = """
-    Best placement: Cutting [2] Sanding [1] Finishing
-    Output: 0.616980 carts a period
-    Today's placement: 2+1, 0.616980 carts a period
-    Gain from moving: none, so keep today's placement
-    Best repair improvement: Sanding, +0.009092 carts a period
-
-    Each station's time, with the best placement
-    Station    Working  Broken  Blocked  Starved
-    Cutting     61.70%  15.42%   22.88%    0.00%
-    Sanding     61.70%  15.42%   12.34%   10.54%
-    Finishing   61.70%  15.42%    0.00%   22.88%
-
-    If one station's repairs took 10.00% less time, with the best placement
-    Station    Restart  Improved    Output       Gain
-    Cutting     20.00%    22.22%  0.625571  +0.008591
-    Sanding     20.00%    22.22%  0.626071  +0.009092
-    Finishing   20.00%    22.22%  0.625883  +0.008904
-
-    Every placement of 3 spaces, best first
-    Spaces    Output  Mean blocked  Mean starved
-    1+2     0.616980        11.06%        11.82%
-    2+1     0.616980        11.74%        11.14%
-    0+3     0.613208        10.60%        12.75%
-    3+0     0.613208        12.67%        10.68%
-
-    The best placement of each number of spaces, from none to 3
-    Spaces    Output  Mean blocked  Mean starved
-    0+0     0.578228        13.80%        13.93%
-    0+1     0.592530        12.49%        13.45%
-    1+1     0.606089        12.07%        12.17%
-    1+2     0.616980        11.06%        11.82%
-
-    """
+  expected = saved_report("today_tied")
   with_tool(() => {
     write_file("line.csv", sheet)
     expect run_command("line.csv --room 3 --today 2+1") == CommandResult { stdout: expected }
@@ -1035,42 +495,7 @@ test "today's placement is kept if it's the best" with scenarios {
     Sanding,5%,20%
     Finishing,3%,30%
     """
-  expected = """
-    Best placement: Cutting [2] Sanding [2] Finishing
-    Output: 0.738219 carts a period
-    Today's placement: 2+2, 0.738219 carts a period
-    Gain from moving: none, so keep today's placement
-    Best repair improvement: Sanding, +0.013558 carts a period
-
-    Each station's time, with the best placement
-    Station    Working  Broken  Blocked  Starved
-    Cutting     73.82%   5.91%   20.27%    0.00%
-    Sanding     73.82%  18.46%    4.23%    3.49%
-    Finishing   73.82%   7.38%    0.00%   18.80%
-
-    If one station's repairs took 10.00% less time, with the best placement
-    Station    Restart  Improved    Output       Gain
-    Cutting     25.00%    27.78%  0.742021  +0.003801
-    Sanding     20.00%    22.22%  0.751777  +0.013558
-    Finishing   30.00%    33.33%  0.742981  +0.004762
-
-    Every placement of 4 spaces, best first
-    Spaces    Output  Mean blocked  Mean starved
-    2+2     0.738219         8.17%         7.43%
-    1+3     0.738106         7.85%         7.76%
-    3+1     0.734887         8.69%         7.29%
-    0+4     0.734538         7.72%         8.30%
-    4+0     0.727625         9.47%         7.34%
-
-    The best placement of each number of spaces, from none to 4
-    Spaces    Output  Mean blocked  Mean starved
-    0+0     0.702800        10.27%         9.38%
-    0+1     0.714534         9.33%         8.98%
-    1+1     0.723254         9.05%         8.26%
-    1+2     0.731714         8.37%         7.97%
-    2+2     0.738219         8.17%         7.43%
-
-    """
+  expected = saved_report("today_best")
   with_tool(() => {
     write_file("line.csv", sheet)
     expect run_command("line.csv --room 4 --today 2+2") == CommandResult { stdout: expected }
@@ -1084,41 +509,7 @@ test "the spaces left unused follow today's placement when it's kept" with scena
     Sanding,5%,20%
     Finishing,0,1
     """
-  expected = """
-    Best placement: Cutting [2] Sanding [0] Finishing
-    Output: 0.800000 carts a period
-    Left unused: 1 space, which would add no output
-    Today's placement: 2+0, 0.800000 carts a period
-    Gain from moving: none, so keep today's placement
-    Best repair improvement: Sanding, +0.016327 carts a period
-
-    Each station's time, with the best placement
-    Station    Working  Broken  Blocked  Starved
-    Cutting     80.00%   0.00%   20.00%    0.00%
-    Sanding     80.00%  20.00%    0.00%    0.00%
-    Finishing   80.00%   0.00%    0.00%   20.00%
-
-    If one station's repairs took 10.00% less time, with the best placement
-    Station    Restart  Improved    Output       Gain
-    Cutting    100.00%   100.00%  0.800000  +0.000000
-    Sanding     20.00%    22.22%  0.816327  +0.016327
-    Finishing  100.00%   100.00%  0.800000  +0.000000
-
-    Every placement of 3 spaces, best first
-    Spaces    Output  Mean blocked  Mean starved
-    0+3     0.800000         6.67%         6.67%
-    1+2     0.800000         6.67%         6.67%
-    2+1     0.800000         6.67%         6.67%
-    3+0     0.800000         6.67%         6.67%
-
-    The best placement of each number of spaces, from none to 3
-    Spaces    Output  Mean blocked  Mean starved
-    0+0     0.800000         6.67%         6.67%
-    0+1     0.800000         6.67%         6.67%
-    0+2     0.800000         6.67%         6.67%
-    0+3     0.800000         6.67%         6.67%
-
-    """
+  expected = saved_report("today_with_unused_room")
   with_tool(() => {
     write_file("line.csv", sheet)
     expect run_command("line.csv --room 3 --today 2+0") == CommandResult { stdout: expected }
@@ -1132,36 +523,7 @@ test "a gain that prints as nothing still counts" with scenarios {
     Sanding,5%,20%
     Finishing,0,1
     """
-  expected = """
-    Best placement: Cutting [1] Sanding [0] Finishing
-    Output: 0.800000 carts a period
-    Today's placement: 0+1, 0.800000 carts a period
-    Gain from moving: +0.000000 carts a period
-    Best repair improvement: Sanding, +0.016327 carts a period
-
-    Each station's time, with the best placement
-    Station    Working  Broken  Blocked  Starved
-    Cutting     80.00%   0.00%   20.00%    0.00%
-    Sanding     80.00%  20.00%    0.00%    0.00%
-    Finishing   80.00%   0.00%    0.00%   20.00%
-
-    If one station's repairs took 10.00% less time, with the best placement
-    Station    Restart  Improved    Output       Gain
-    Cutting     50.00%    55.56%  0.800000  +0.000000
-    Sanding     20.00%    22.22%  0.816326  +0.016327
-    Finishing  100.00%   100.00%  0.800000  +0.000000
-
-    Every placement of 1 space, best first
-    Spaces    Output  Mean blocked  Mean starved
-    1+0     0.800000         6.67%         6.67%
-    0+1     0.800000         6.67%         6.67%
-
-    The best placement of each number of spaces, from none to 1
-    Spaces    Output  Mean blocked  Mean starved
-    0+0     0.800000         6.67%         6.67%
-    1+0     0.800000         6.67%         6.67%
-
-    """
+  expected = saved_report("today_tiny_gain")
   with_tool(() => {
     write_file("line.csv", sheet)
     expect run_command("line.csv --room 1 --today 0+1") == CommandResult { stdout: expected }
@@ -1175,84 +537,7 @@ test "--today with --speeds and --exact" with scenarios {
     Assembly,0,1,2/3
     Finishing,1/5,1/2,1
     """
-  expected = """
-    Best placement: Cutting [1] Assembly [1] Finishing
-    Output: 0.572287 carts a period
-    Today's placement: 1+0, 0.532227 carts a period
-    Gain from moving: +0.040060 carts a period
-    Best repair improvement: Finishing, +0.010893 carts a period
-    Best speed improvement: Assembly, +0.037971 carts a period
-    Bottleneck: Assembly, 0.666667 carts a period on its own
-
-    Each station's time, with the best placement
-    Station    Working  Broken  Blocked  Starved
-    Cutting     57.23%  11.45%   31.33%    0.00%
-    Assembly    85.84%   0.00%   10.00%    4.16%
-    Finishing   57.23%  22.89%    0.00%   19.88%
-
-    If one station's repairs took 10.00% less time, with the best placement
-    Station    Restart  Improved    Output       Gain
-    Cutting     50.00%    55.56%  0.576803  +0.004516
-    Assembly   100.00%   100.00%  0.572287  +0.000000
-    Finishing   50.00%    55.56%  0.583179  +0.010893
-
-    If one station's carts took 10.00% less time, with the best placement
-    Station      Speed  Improved    Output       Gain
-    Cutting    100.00%   100.00%  0.572287  +0.000000
-    Assembly    66.67%    74.07%  0.610258  +0.037971
-    Finishing  100.00%   100.00%  0.572287  +0.000000
-
-    Every placement of 2 spaces, best first
-    Spaces    Output  Mean blocked  Mean starved
-    1+1     0.572287        13.77%         8.01%
-    0+2     0.569315        12.39%         9.80%
-    2+0     0.541617        17.38%         8.60%
-
-    The best placement of each number of spaces, from none to 2
-    Spaces    Output  Mean blocked  Mean starved
-    0+0     0.510046        18.04%        12.25%
-    0+1     0.549468        14.28%        10.62%
-    1+1     0.572287        13.77%         8.01%
-
-    Exact fractions
-    Output = 7414185627120090/12955367367520663
-    Today's output = 245592550/461443641
-    Bottleneck output = 2/3
-    Cutting working = 7414185627120090/12955367367520663
-    Cutting broken = 1482837125424018/12955367367520663
-    Cutting blocked = 4058344614976555/12955367367520663
-    Cutting starved = 0
-    Output with Cutting improved = 971444834516300452510/1684187615574875543117
-    Output with Cutting faster = 7414185627120090/12955367367520663
-    Assembly working = 11121278440680135/12955367367520663
-    Assembly broken = 0
-    Assembly blocked = 1295322655822080/12955367367520663
-    Assembly starved = 538766271018448/12955367367520663
-    Output with Assembly improved = 7414185627120090/12955367367520663
-    Output with Assembly faster = 1030073803799756873130660/1687933035086561042479991
-    Finishing working = 7414185627120090/12955367367520663
-    Finishing broken = 2965674250848036/12955367367520663
-    Finishing blocked = 0
-    Finishing starved = 2575507489552537/12955367367520663
-    Output with Finishing improved = 26079142666979884656190/44718905951706816441469
-    Output with Finishing faster = 7414185627120090/12955367367520663
-    1+1 output = 7414185627120090/12955367367520663
-    1+1 mean blocked = 5353667270798635/38866102102561989
-    1+1 mean starved = 3114273760570985/38866102102561989
-    0+2 output = 98791162950/173526450497
-    0+2 mean blocked = 64510174957/520579351491
-    0+2 mean starved = 51025408439/520579351491
-    2+0 output = 34263836136050/63262086987611
-    2+0 mean blocked = 32985510467887/189786260962833
-    2+0 mean starved = 16319022337141/189786260962833
-    0+0 output = 330/647
-    0+0 mean blocked = 1751/9705
-    0+0 mean starved = 1189/9705
-    0+1 output = 2403350/4373961
-    0+1 mean blocked = 1874341/13121883
-    0+1 mean starved = 1393807/13121883
-
-    """
+  expected = saved_report("today_with_speeds")
   with_tool(() => {
     write_file("line.csv", sheet)
     expect run_command("line.csv --room 2 --today 1+0 --speeds --exact")
@@ -1350,36 +635,7 @@ test "two ditto marks take in a station's row, and bring a note" with scenarios 
     Assembly,1%,50%,"
     Finishing,3%,30%,
     """
-  expected = """
-    Best placement: Cutting [1] Sanding [1] Finishing
-    Output: 0.723254 carts a period
-    Best repair improvement: Sanding, +0.013120 carts a period
-
-    Each station's time, with the best placement
-    Station    Working  Broken  Blocked  Starved
-    Cutting     72.33%   5.79%   21.89%    0.00%
-    Sanding     72.33%  18.08%    5.27%    4.32%
-    Finishing   72.33%   7.23%    0.00%   20.44%
-
-    If one station's repairs took 10.00% less time, with the best placement
-    Station    Restart  Improved    Output       Gain
-    Cutting     25.00%    27.78%  0.727208  +0.003954
-    Sanding     20.00%    22.22%  0.736375  +0.013120
-    Finishing   30.00%    33.33%  0.728197  +0.004943
-
-    Every placement of 2 spaces, best first
-    Spaces    Output  Mean blocked  Mean starved
-    1+1     0.723254         9.05%         8.26%
-    0+2     0.723140         8.63%         8.69%
-    2+0     0.718537         9.76%         8.08%
-
-    The best placement of each number of spaces, from none to 2
-    Spaces    Output  Mean blocked  Mean starved
-    0+0     0.702800        10.27%         9.38%
-    0+1     0.714534         9.33%         8.98%
-    1+1     0.723254         9.05%         8.26%
-
-    """
+  expected = saved_report("three_benches")
   with_tool(() => {
     expect run_command("- --room 2", input: sheet)
       == CommandResult { stdout: expected, stderr: joined_lines_note(3) }
@@ -1474,36 +730,7 @@ test "an unquoted decimal comma is read as two cells, and brings a note" with sc
     Sanding,5%,20%,
     Finishing,3%,30%,
     """
-  expected = """
-    Best placement: Cutting [2] Sanding [0] Finishing
-    Output: 0.047617 carts a period
-    Best repair improvement: Cutting, +0.005011 carts a period
-
-    Each station's time, with the best placement
-    Station    Working  Broken  Blocked  Starved
-    Cutting      4.76%  95.23%    0.00%    0.00%
-    Sanding      4.76%   1.19%    0.05%   94.00%
-    Finishing    4.76%   0.48%    0.00%   94.76%
-
-    If one station's repairs took 10.00% less time, with the best placement
-    Station    Restart  Improved    Output       Gain
-    Cutting      5.00%     5.56%  0.052629  +0.005011
-    Sanding     20.00%    22.22%  0.047618  +0.000001
-    Finishing   30.00%    33.33%  0.047617  +0.000000
-
-    Every placement of 2 spaces, best first
-    Spaces    Output  Mean blocked  Mean starved
-    2+0     0.047617         0.02%        62.92%
-    1+1     0.047606         0.01%        62.94%
-    0+2     0.047525         0.07%        62.94%
-
-    The best placement of each number of spaces, from none to 2
-    Spaces    Output  Mean blocked  Mean starved
-    0+0     0.047502         0.10%        62.93%
-    1+0     0.047605         0.03%        62.92%
-    2+0     0.047617         0.02%        62.92%
-
-    """
+  expected = saved_report("split_number")
   with_tool(() => {
     expect run_command("- --room 2", input: sheet)
       == CommandResult { stdout: expected, stderr: split_number_note(2) }
@@ -1558,39 +785,7 @@ test "wherever a decimal comma is left unquoted, the output is right or the row 
 
 test "the report says why today's placement can't be kept" with scenarios {
   sheet = "station,stop,restart\nCutting,2%,25%\nSanding,5%,20%\nFinishing,3%,30%\n"
-  expected = """
-    Best placement: Cutting [1] Sanding [1] Finishing
-    Output: 0.723254 carts a period
-    Today's placement: 2+2, 0.738219 carts a period
-    Gain from moving: -0.014965 carts a period
-    Today's placement can't be kept: it has 4 spaces, and the room holds 2
-    Best repair improvement: Sanding, +0.013120 carts a period
-
-    Each station's time, with the best placement
-    Station    Working  Broken  Blocked  Starved
-    Cutting     72.33%   5.79%   21.89%    0.00%
-    Sanding     72.33%  18.08%    5.27%    4.32%
-    Finishing   72.33%   7.23%    0.00%   20.44%
-
-    If one station's repairs took 10.00% less time, with the best placement
-    Station    Restart  Improved    Output       Gain
-    Cutting     25.00%    27.78%  0.727208  +0.003954
-    Sanding     20.00%    22.22%  0.736375  +0.013120
-    Finishing   30.00%    33.33%  0.728197  +0.004943
-
-    Every placement of 2 spaces, best first
-    Spaces    Output  Mean blocked  Mean starved
-    1+1     0.723254         9.05%         8.26%
-    0+2     0.723140         8.63%         8.69%
-    2+0     0.718537         9.76%         8.08%
-
-    The best placement of each number of spaces, from none to 2
-    Spaces    Output  Mean blocked  Mean starved
-    0+0     0.702800        10.27%         9.38%
-    0+1     0.714534         9.33%         8.98%
-    1+1     0.723254         9.05%         8.26%
-
-    """
+  expected = saved_report("today_too_large")
   with_tool(() => {
     expect run_command("- --room 2 --today 2+2", input: sheet)
       == CommandResult { stdout: expected, stderr: too_little_room(4) }
@@ -1598,35 +793,7 @@ test "the report says why today's placement can't be kept" with scenarios {
 }
 
 test "a tie with a placement that doesn't fit is no gain" with scenarios {
-  expected = """
-    Best placement: A [0] B [0] C
-    Output: 0.800000 carts a period
-    Today's placement: 0+1, 0.800000 carts a period
-    Gain from moving: none
-    Today's placement can't be kept: it has 1 space, and the room holds 0
-    Best repair improvement: B, +0.016327 carts a period
-
-    Each station's time, with the best placement
-    Station  Working  Broken  Blocked  Starved
-    A         80.00%   0.00%   20.00%    0.00%
-    B         80.00%  20.00%    0.00%    0.00%
-    C         80.00%   0.00%    0.00%   20.00%
-
-    If one station's repairs took 10.00% less time, with the best placement
-    Station  Restart  Improved    Output       Gain
-    A        100.00%   100.00%  0.800000  +0.000000
-    B         20.00%    22.22%  0.816327  +0.016327
-    C        100.00%   100.00%  0.800000  +0.000000
-
-    Every placement of 0 spaces, best first
-    Spaces    Output  Mean blocked  Mean starved
-    0+0     0.800000         6.67%         6.67%
-
-    The best placement of each number of spaces, from none to 0
-    Spaces    Output  Mean blocked  Mean starved
-    0+0     0.800000         6.67%         6.67%
-
-    """
+  expected = saved_report("today_too_large_tied")
   with_tool(() => {
     expect run_command(
       "- --room 0 --today 0+1",
@@ -1637,34 +804,7 @@ test "a tie with a placement that doesn't fit is no gain" with scenarios {
 
 test "a name that's on two lines, or has a tab, prints on one" with scenarios {
   sheet = "station;stop;restart\r\nCắt;2%;25%\r\n\"Chà \r\nnhám\";5%;20%\r\nSơn\tbóng;3%;30%\r\n"
-  expected = """
-    Best placement: Cắt [0] Chà nhám [1] Sơn bóng
-    Output: 0.714534 carts a period
-    Best repair improvement: Chà nhám, +0.012839 carts a period
-
-    Each station's time, with the best placement
-    Station   Working  Broken  Blocked  Starved
-    Cắt        71.45%   5.72%   22.83%    0.00%
-    Chà nhám   71.45%  17.86%    5.15%    5.54%
-    Sơn bóng   71.45%   7.15%    0.00%   21.40%
-
-    If one station's repairs took 10.00% less time, with the best placement
-    Station   Restart  Improved    Output       Gain
-    Cắt        25.00%    27.78%  0.718531  +0.003997
-    Chà nhám   20.00%    22.22%  0.727373  +0.012839
-    Sơn bóng   30.00%    33.33%  0.719386  +0.004853
-
-    Every placement of 1 space, best first
-    Spaces    Output  Mean blocked  Mean starved
-    0+1     0.714534         9.33%         8.98%
-    1+0     0.711799         9.98%         8.64%
-
-    The best placement of each number of spaces, from none to 1
-    Spaces    Output  Mean blocked  Mean starved
-    0+0     0.702800        10.27%         9.38%
-    0+1     0.714534         9.33%         8.98%
-
-    """
+  expected = saved_report("name_on_two_lines")
   with_tool(() => {
     expect run_command("- --room 1", input: sheet) == CommandResult { stdout: expected }
   })

@@ -1,13 +1,11 @@
 import csv
 import random
 import server/scenarios { CommandResult, run_command, write_file }
+import ./end_to_end/sheets { chairs, lone_sander, slow_assembly, three_benches }
 import ./samples { Gap }
 
-const lone_sander = "station,stop,restart\nCắt,0,1\nChà nhám,10%,1/4\nSơn,0,1\n"
-
-fn with_tool(scene: fn()) {
-  scenarios.run(main, autostart: false, files: [("line.csv", lone_sander)], scene)
-}
+// The machine starts with no files, so a command reads only what its own test gives it.
+fn with_tool(scene: fn()) { scenarios.run(main, autostart: false, scene) }
 
 const saved_reports = embed "end_to_end/reports/"
 
@@ -22,6 +20,7 @@ fn saved_report(name: Str) -> Text {
 test "a report that can be checked by hand" with scenarios {
   expected = saved_report("lone_sander")
   with_tool(() => {
+    write_file("line.csv", lone_sander)
     expect run_command("line.csv --room 1 --repair-cut 1/2") == CommandResult { stdout: expected }
     expect run_command("- --room 1 --repair-cut 50%", input: lone_sander).stdout == expected
     expect run_command("line.csv --room 1 --repair-cut {each("0,5", "5E-1")}").stdout == expected
@@ -30,16 +29,9 @@ test "a report that can be checked by hand" with scenarios {
 
 // This report was worked out by a separate program that uses plain Gaussian elimination.
 test "a four-station report in full" with scenarios {
-  stations = """
-    station,stop,restart
-    Cutting,2%,25%
-    Sanding,5%,20%
-    Assembly,1%,50%
-    Finishing,3%,30%
-    """
-  expected = saved_report("chairs")
   with_tool(() => {
-    expect run_command("- --room 2", input: stations) == CommandResult { stdout: expected }
+    expect run_command("- --room 2", input: chairs)
+      == CommandResult { stdout: saved_report("chairs") }
   })
 }
 
@@ -57,7 +49,7 @@ test "--exact adds the results as fractions in lowest terms" with scenarios {
 
 test "it says so if no repair helps" with scenarios {
   with_tool(() => {
-    printed = run_command("line.csv --room 0 --repair-cut 0").stdout
+    printed = run_command("- --room 0 --repair-cut 0", input: lone_sander).stdout
     expect printed.contains("Best repair improvement: none adds output\n")
   })
 }
@@ -133,6 +125,7 @@ test "stations that can't be read exit with 1" with scenarios {
 test "a wrong command line exits with 2" with scenarios {
   arguments = each("", "--room -1", "--room some", "--room 1 --repair-cut 10")
   with_tool(() => {
+    write_file("line.csv", lone_sander)
     outcome = run_command("line.csv {arguments}")
     expect outcome.exit_code == 2 and outcome.stdout == ""
   })
@@ -146,10 +139,10 @@ test "a sheet that's saved with Vietnamese settings" with scenarios {
     + "Lắp, dán;1/100;50,0%;\r\n"
     + "Sơn;2,5%;0,3;\r\n"
     + ";;;\r\n"
-  expected = saved_report("vietnamese_settings")
   with_tool(() => {
     write_file("line.csv", sheet)
-    expect run_command("line.csv --room 2") == CommandResult { stdout: expected }
+    expect run_command("line.csv --room 2")
+      == CommandResult { stdout: saved_report("vietnamese_settings") }
   })
 }
 
@@ -160,10 +153,9 @@ test "a sheet with commas, quoted decimal commas and empty rows" with scenarios 
     + ",Sand,\"5,0%\",0.2\n"
     + ",Finish,\"0,01\",\"1,000\"\n"
     + ",,,\n"
-  expected = saved_report("quoted_decimal_commas")
   with_tool(() => {
     expect run_command("- --room 1 --repair-cut 12,5%", input: sheet)
-      == CommandResult { stdout: expected }
+      == CommandResult { stdout: saved_report("quoted_decimal_commas") }
   })
 }
 
@@ -172,11 +164,10 @@ test "a sheet with exponents, and quoted headings that have no-break spaces" wit
     + "2,5e-1;Cut;1E-05\n"
     + "2E1%;\"Sand; fine\";5E+00%\n"
     + "1,00E+00;Finish;0E-999\n"
-  expected = saved_report("exponents")
   with_tool(() => {
     write_file("line.csv", sheet)
     expect run_command("line.csv --room 0 --exact --repair-cut 2E-1")
-      == CommandResult { stdout: expected }
+      == CommandResult { stdout: saved_report("exponents") }
   })
 }
 
@@ -260,18 +251,17 @@ test "the report is the same however the sheet was saved" (
 test "without --speeds, a speed column only brings a note" with scenarios {
   sheet =
     "station,stop,restart,speed\nCutting,2%,25%,quick\nSanding,5%,20%,1/2\nFinishing,3%,30%,\n"
-  expected = saved_report("three_benches")
   note = "carts: the speed column is ignored; --speeds would use it\n"
   with_tool(() => {
     expect run_command("- --room 2", input: sheet)
-      == CommandResult { stdout: expected, stderr: note }
+      == CommandResult { stdout: saved_report("three_benches"), stderr: note }
   })
 }
 
 test "with --speeds, a missing column or a bad speed exits with 1" with scenarios {
   sheet = "station,stop,restart,speed\nCutting,2%,25%,1\nSanding,5%,20%,0\nFinishing,3%,30%,1\n"
   with_tool(() => {
-    expect run_command("line.csv --room 1 --speeds")
+    expect run_command("- --room 1 --speeds", input: lone_sander)
       == refusal("the first row has no column named speed")
     expect run_command("- --room 1 --speeds", input: sheet)
       == refusal("line 3: speed must be above 0 and at most 1, such as 0.75, 75% or 3/4")
@@ -289,17 +279,10 @@ test "with --speeds, a slow station sets the output and is the bottleneck" with 
 }
 
 test "a slow Assembly's report in full" with scenarios {
-  sheet = """
-    station,stop,restart,speed
-    Cutting,2%,25%,1
-    Sanding,5%,20%,1
-    Assembly,1%,50%,4/6
-    Finishing,3%,30%,1
-    """
-  expected = saved_report("slow_assembly")
   with_tool(() => {
-    write_file("line.csv", sheet)
-    expect run_command("line.csv --room 2 --speeds") == CommandResult { stdout: expected }
+    write_file("line.csv", slow_assembly)
+    expect run_command("line.csv --room 2 --speeds")
+      == CommandResult { stdout: saved_report("slow_assembly") }
   })
 }
 
@@ -311,9 +294,8 @@ test "a bad speed cut, or one without --speeds, exits with 2" with scenarios {
     ("--speeds --speed-cut 0.012,5", "--speed-cut must be from 0 to 1"),
     ("--speeds --speed-cut=", "--speed-cut must be from 0 to 1"),
   )
-  sheet = "station,stop,restart,speed\nCutting,2%,25%,1\nSanding,5%,20%,1\nAssembly,1%,50%,4/6\nFinishing,3%,30%,1\n"
   with_tool(() => {
-    outcome = run_command("- --room 1 {arguments}", input: sheet)
+    outcome = run_command("- --room 1 {arguments}", input: slow_assembly)
     expect outcome.exit_code == 2 and outcome.stdout == "" and outcome.stderr.contains(message)
   })
 }
@@ -325,10 +307,10 @@ test "a lone slow station's report, with its fractions" with scenarios {
     Sanding,0,1,1/2
     Finishing,0,1,1
     """
-  expected = saved_report("lone_slow_station")
   with_tool(() => {
     write_file("line.csv", sheet)
-    expect run_command("line.csv --room 1 --speeds --exact") == CommandResult { stdout: expected }
+    expect run_command("line.csv --room 1 --speeds --exact")
+      == CommandResult { stdout: saved_report("lone_slow_station") }
   })
 }
 
@@ -339,11 +321,10 @@ test "two equally slow stations, and a speed cut of a quarter" with scenarios {
     Sanding,0,1,1
     Finishing,0,1,1/2
     """
-  expected = saved_report("two_slow_stations")
   with_tool(() => {
     write_file("line.csv", sheet)
     expect run_command("line.csv --room 0 --speeds --speed-cut 1/4 --exact")
-      == CommandResult { stdout: expected }
+      == CommandResult { stdout: saved_report("two_slow_stations") }
   })
 }
 
@@ -353,11 +334,10 @@ test "speeds in a sheet with semicolons, and both cuts" with scenarios {
     + ";;;\r\n"
     + "80%;Sanding;0,05;0,4\r\n"
     + "7,5E-1;Finishing;0,01;0,6\r\n"
-  expected = saved_report("speeds_with_semicolons")
   with_tool(() => {
     write_file("line.csv", sheet)
     expect run_command("line.csv --room 3 --speeds --speed-cut 12,5% --repair-cut 50%")
-      == CommandResult { stdout: expected }
+      == CommandResult { stdout: saved_report("speeds_with_semicolons") }
   })
 }
 
@@ -368,10 +348,10 @@ test "with every speed 1, no quicker work adds output" with scenarios {
     Sanding,5%,20%,100%
     Finishing,3%,30%,4/4
     """
-  expected = saved_report("every_speed_one")
   with_tool(() => {
     write_file("line.csv", sheet)
-    expect run_command("line.csv --room 2 --speeds") == CommandResult { stdout: expected }
+    expect run_command("line.csv --room 2 --speeds")
+      == CommandResult { stdout: saved_report("every_speed_one") }
   })
 }
 
@@ -442,17 +422,10 @@ test "a slow station brings the warning with less room" with scenarios {
 
 // The two printed outputs differ by 0.001094, but the gain is rounded from the exact difference.
 test "--today adds today's output and the gain from moving" with scenarios {
-  sheet = """
-    station,stop,restart
-    Cutting,2%,25%
-    Sanding,5%,20%
-    Assembly,1%,50%
-    Finishing,3%,30%
-    """
-  expected = saved_report("today_moved")
   with_tool(() => {
-    write_file("line.csv", sheet)
-    expect run_command("line.csv --room 4 --today 1+1+2") == CommandResult { stdout: expected }
+    write_file("line.csv", chairs)
+    expect run_command("line.csv --room 4 --today 1+1+2")
+      == CommandResult { stdout: saved_report("today_moved") }
   })
 }
 
@@ -463,23 +436,21 @@ test "the report follows today's placement if it ties with the best" with scenar
     Sanding,5%,20%
     Finishing,5%,20%
     """
-  expected = saved_report("today_tied")
   with_tool(() => {
     write_file("line.csv", sheet)
-    expect run_command("line.csv --room 3 --today 2+1") == CommandResult { stdout: expected }
+    expect run_command("line.csv --room 3 --today 2+1")
+      == CommandResult { stdout: saved_report("today_tied") }
   })
 }
 
 test "a --today that's malformed, or for another line, exits with 2" with scenarios {
-  three = "station,stop,restart\nCutting,2%,25%\nSanding,5%,20%\nFinishing,3%,30%\n"
-  four = "station,stop,restart\nCutting,2%,25%\nSanding,5%,20%\nAssembly,1%,50%\nFinishing,3%,30%\n"
   (sheet, today, problem) = each(
-    (four, "2+2", "needs 3 numbers"),
-    (three, "4", "needs 2 numbers"),
-    (three, "1+1+2", "needs 2 numbers"),
-    (three, "1.5+2", "must be whole numbers"),
-    (three, "-1+2", "must be whole numbers"),
-    (three, "2+2+", "must be whole numbers"),
+    (chairs, "2+2", "needs 3 numbers"),
+    (three_benches, "4", "needs 2 numbers"),
+    (three_benches, "1+1+2", "needs 2 numbers"),
+    (three_benches, "1.5+2", "must be whole numbers"),
+    (three_benches, "-1+2", "must be whole numbers"),
+    (three_benches, "2+2+", "must be whole numbers"),
   )
   with_tool(() => {
     outcome = run_command("- --room 4 --today {today}", input: sheet)
@@ -489,16 +460,10 @@ test "a --today that's malformed, or for another line, exits with 2" with scenar
 }
 
 test "today's placement is kept if it's the best" with scenarios {
-  sheet = """
-    station,stop,restart
-    Cutting,2%,25%
-    Sanding,5%,20%
-    Finishing,3%,30%
-    """
-  expected = saved_report("today_best")
   with_tool(() => {
-    write_file("line.csv", sheet)
-    expect run_command("line.csv --room 4 --today 2+2") == CommandResult { stdout: expected }
+    write_file("line.csv", three_benches)
+    expect run_command("line.csv --room 4 --today 2+2")
+      == CommandResult { stdout: saved_report("today_best") }
   })
 }
 
@@ -509,10 +474,10 @@ test "the spaces left unused follow today's placement when it's kept" with scena
     Sanding,5%,20%
     Finishing,0,1
     """
-  expected = saved_report("today_with_unused_room")
   with_tool(() => {
     write_file("line.csv", sheet)
-    expect run_command("line.csv --room 3 --today 2+0") == CommandResult { stdout: expected }
+    expect run_command("line.csv --room 3 --today 2+0")
+      == CommandResult { stdout: saved_report("today_with_unused_room") }
   })
 }
 
@@ -523,10 +488,10 @@ test "a gain that prints as nothing still counts" with scenarios {
     Sanding,5%,20%
     Finishing,0,1
     """
-  expected = saved_report("today_tiny_gain")
   with_tool(() => {
     write_file("line.csv", sheet)
-    expect run_command("line.csv --room 1 --today 0+1") == CommandResult { stdout: expected }
+    expect run_command("line.csv --room 1 --today 0+1")
+      == CommandResult { stdout: saved_report("today_tiny_gain") }
   })
 }
 
@@ -537,11 +502,10 @@ test "--today with --speeds and --exact" with scenarios {
     Assembly,0,1,2/3
     Finishing,1/5,1/2,1
     """
-  expected = saved_report("today_with_speeds")
   with_tool(() => {
     write_file("line.csv", sheet)
     expect run_command("line.csv --room 2 --today 1+0 --speeds --exact")
-      == CommandResult { stdout: expected }
+      == CommandResult { stdout: saved_report("today_with_speeds") }
   })
 }
 
@@ -576,15 +540,14 @@ fn too_little_room(needed: Int) -> Text {
 
 // The outputs are those of the ticket's reports for this line.
 test "today's placement is never kept if it doesn't fit, and moving may be a loss" with scenarios {
-  sheet = "station,stop,restart\nCutting,2%,25%\nSanding,5%,20%\nFinishing,3%,30%\n"
   (today, needed, output, gain) =
     each(("2+2", 4, "0.738219", "-0.014965"), ("4+0", 4, "0.727625", "-0.004371"))
   added =
     "Today's placement: {today}, {output} carts a period\nGain from moving: {gain} carts a period"
   reason = "Today's placement can't be kept: it has {needed} spaces, and the room holds 2"
   with_tool(() => {
-    usual = run_command("- --room 2", input: sheet).stdout
-    expect run_command("- --room 2 --today {today}", input: sheet) == CommandResult {
+    usual = run_command("- --room 2", input: three_benches).stdout
+    expect run_command("- --room 2 --today {today}", input: three_benches) == CommandResult {
       stdout: usual.replace("Best repair", "{added}\n{reason}\nBest repair"),
       stderr: too_little_room(needed),
     }
@@ -593,7 +556,7 @@ test "today's placement is never kept if it doesn't fit, and moving may be a los
 
 test "today's placement isn't kept on a tie either, if it doesn't fit" with scenarios {
   with_tool(() => {
-    outcome = run_command("line.csv --room 1 --today 1+1")
+    outcome = run_command("- --room 1 --today 1+1", input: lone_sander)
     expect outcome.exit_code == 0 and outcome.stderr == too_little_room(2)
     expect outcome.stdout.lines()[..6] == [
       "Best placement: Cắt [0] Chà nhám [0] Sơn",
@@ -635,10 +598,9 @@ test "two ditto marks take in a station's row, and bring a note" with scenarios 
     Assembly,1%,50%,"
     Finishing,3%,30%,
     """
-  expected = saved_report("three_benches")
   with_tool(() => {
     expect run_command("- --room 2", input: sheet)
-      == CommandResult { stdout: expected, stderr: joined_lines_note(3) }
+      == CommandResult { stdout: saved_report("three_benches"), stderr: joined_lines_note(3) }
   })
 }
 
@@ -730,10 +692,9 @@ test "an unquoted decimal comma is read as two cells, and brings a note" with sc
     Sanding,5%,20%,
     Finishing,3%,30%,
     """
-  expected = saved_report("split_number")
   with_tool(() => {
     expect run_command("- --room 2", input: sheet)
-      == CommandResult { stdout: expected, stderr: split_number_note(2) }
+      == CommandResult { stdout: saved_report("split_number"), stderr: split_number_note(2) }
     quoted = run_command("- --room 2", input: sheet.replace("1,5%,25%", "\"1,5%\",25%,"))
     expect quoted.stdout.contains("\nOutput: 0.732775 carts a period\n") and quoted.stderr == ""
   })
@@ -784,29 +745,26 @@ test "wherever a decimal comma is left unquoted, the output is right or the row 
 }
 
 test "the report says why today's placement can't be kept" with scenarios {
-  sheet = "station,stop,restart\nCutting,2%,25%\nSanding,5%,20%\nFinishing,3%,30%\n"
-  expected = saved_report("today_too_large")
   with_tool(() => {
-    expect run_command("- --room 2 --today 2+2", input: sheet)
-      == CommandResult { stdout: expected, stderr: too_little_room(4) }
+    expect run_command("- --room 2 --today 2+2", input: three_benches)
+      == CommandResult { stdout: saved_report("today_too_large"), stderr: too_little_room(4) }
   })
 }
 
 test "a tie with a placement that doesn't fit is no gain" with scenarios {
-  expected = saved_report("today_too_large_tied")
   with_tool(() => {
     expect run_command(
       "- --room 0 --today 0+1",
       input: "station,stop,restart\nA,0,1\nB,5%,20%\nC,0,1\n",
-    ) == CommandResult { stdout: expected, stderr: too_little_room(1) }
+    ) == CommandResult { stdout: saved_report("today_too_large_tied"), stderr: too_little_room(1) }
   })
 }
 
 test "a name that's on two lines, or has a tab, prints on one" with scenarios {
   sheet = "station;stop;restart\r\nCắt;2%;25%\r\n\"Chà \r\nnhám\";5%;20%\r\nSơn\tbóng;3%;30%\r\n"
-  expected = saved_report("name_on_two_lines")
   with_tool(() => {
-    expect run_command("- --room 1", input: sheet) == CommandResult { stdout: expected }
+    expect run_command("- --room 1", input: sheet)
+      == CommandResult { stdout: saved_report("name_on_two_lines") }
   })
 }
 

@@ -1,0 +1,88 @@
+// The warning of a long wait. The timed runs behind its estimate are in ../effort.tests.
+import server/scenarios { run_command }
+import ../main { with_tool }
+import ./sheets { lone_sander }
+import ./today_too_large { too_little_room }
+
+const warning =
+  "carts: this may take a long time to solve exactly; less room or fewer digits is quicker\n"
+
+test "a large room gets a warning, and is still solved" with scenarios {
+  with_tool(() => {
+    outcome = run_command("- --room 10", input: "{lone_sander}Packing,0,1\n")
+    expect outcome.stderr == warning
+    expect outcome.exit_code == 0 and outcome.stdout.contains("Left unused: 10 spaces")
+  })
+}
+
+// Only the sander ever stops, which keeps this quick. If all four did, it would take over a minute.
+test "a spreadsheet's 15 digits get the warning with less room" with scenarios {
+  stations = """
+    station,stop,restart
+    Cutting,0,0.243902439024391
+    Sanding,0.052631578947368,0.196078431372549
+    Assembly,0,0.476190476190476
+    Finishing,0,0.294117647058824
+    """
+  with_tool(() => {
+    expect run_command("- --room 9", input: stations).stderr == warning
+  })
+}
+
+// Once every station can stop, a thousand digits in any of these places make a long wait.
+test "one long number brings the warning, wherever it is" with scenarios {
+  set_time_limit(120s)
+  (count, room) = each((3, 12), (4, 6))
+  (sander, place) = (each(0..count), each(0..3))
+  is_long = each(false, true)
+  var numbers: List<Text> = ["0.1", "0.2", "0.3"]
+  if is_long { numbers[place].add("7".repeat(1000)) }
+
+  var stations = "station,stop,restart\n"
+  for at in 0..count {
+    stations.add(if at == sander { "{at},{numbers[0]},{numbers[1]}\n" } else { "{at},0,1\n" })
+  }
+
+  with_tool(() => {
+    outcome = run_command("- --room {room} --repair-cut {numbers[2]}", input: stations)
+    expect outcome.exit_code == 0 and outcome.stderr == if is_long { warning } else { "" }
+  })
+}
+
+// Only the sander ever stops or is slow, which keeps this quick.
+test "with --speeds, a long speed or speed cut brings the warning" with scenarios {
+  set_time_limit(120s)
+  long = "0.{"7".repeat(1000)}"
+  (speed, cut, expected) = each(("0.7", "0.1", ""), (long, "0.1", warning), ("0.7", long, warning))
+  sheet = "station,stop,restart,speed\nA,0,1,1\nB,0.1,0.2,{speed}\nC,0,1,1\nD,0,1,1\n"
+  with_tool(() => {
+    outcome = run_command("- --room 4 --speeds --speed-cut {cut}", input: sheet)
+    expect outcome.exit_code == 0 and outcome.stderr == expected
+  })
+}
+
+test "a slow station brings the warning with less room" with scenarios {
+  (speed, expected) = each(("1", ""), ("0.77777", warning))
+  sheet = "station,stop,restart,speed\nA,0,1,1\nB,0.11111,0.22222,{speed}\nC,0,0.3,1\nD,0,1,1\n"
+  with_tool(() => {
+    outcome = run_command("- --room 9 --speeds", input: sheet)
+    expect outcome.exit_code == 0 and outcome.stderr == expected
+  })
+}
+
+// No station ever stops, which keeps this quick however many spaces there are.
+test "a large placement today brings the warning, even with little room" with scenarios {
+  sheet = "station,stop,restart,speed\nA,0%,1,1\nB,0%,1,1\nC,0%,1,1\nD,0%,1,1\n"
+  (count, expected) = each((1, ""), (4, warning), (1 << 56, warning))
+  with_tool(() => {
+    command = "- --room 1 --today {count}+{count}+{count}"
+    outcome = if each(true, false) {
+      run_command("{command} --speeds", input: sheet)
+    } else {
+      run_command(command, input: sheet.replace("speed", "note"))
+    }
+
+    expect outcome.exit_code == 0 and outcome.stderr == too_little_room(3 * count) + expected
+    expect outcome.stdout.contains(" it has {3 * count} spaces, and the room holds 1\n")
+  })
+}

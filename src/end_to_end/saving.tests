@@ -1,0 +1,132 @@
+// The ways that a sheet can be saved: its separator, headings, empty rows and notations.
+import csv
+import server/scenarios { CommandResult, run_command, write_file }
+import ../main { refusal, saved_report, with_tool }
+import ./sheets { SavedChance, SavedSlowRow }
+
+test "a sheet that's saved with Vietnamese settings" with scenarios {
+  sheet = "\u{feff}station;stop;restart;ghi chú, nếu có\r\n"
+    + "Cắt;0,02;0,25;\r\n"
+    + "Chà nhám;5%;0.2;máy cũ\r\n"
+    + ";;;\r\n"
+    + "Lắp, dán;1/100;50,0%;\r\n"
+    + "Sơn;2,5%;0,3;\r\n"
+    + ";;;\r\n"
+  with_tool(() => {
+    write_file("line.csv", sheet)
+    expect run_command("line.csv --room 2")
+      == CommandResult { stdout: saved_report("vietnamese_settings") }
+  })
+}
+
+test "a sheet with commas, quoted decimal commas and empty rows" with scenarios {
+  sheet = "note; if any,station,stop,restart\n"
+    + ",Cut; trim,\"0,02\",\"0,25\"\n"
+    + " , ,\n"
+    + ",Sand,\"5,0%\",0.2\n"
+    + ",Finish,\"0,01\",\"1,000\"\n"
+    + ",,,\n"
+  with_tool(() => {
+    expect run_command("- --room 1 --repair-cut 12,5%", input: sheet)
+      == CommandResult { stdout: saved_report("quoted_decimal_commas") }
+  })
+}
+
+test "a sheet with exponents, and quoted headings that have no-break spaces" with scenarios {
+  sheet = "\"Restart\";\"Station\u{a0}\";\"\u{a0}Stop\"\n"
+    + "2,5e-1;Cut;1E-05\n"
+    + "2E1%;\"Sand; fine\";5E+00%\n"
+    + "1,00E+00;Finish;0E-999\n"
+  with_tool(() => {
+    write_file("line.csv", sheet)
+    expect run_command("line.csv --room 0 --exact --repair-cut 2E-1")
+      == CommandResult { stdout: saved_report("exponents") }
+  })
+}
+
+test "speeds in a sheet with semicolons, and both cuts" with scenarios {
+  sheet = "Speed\u{a0};station;stop;restart\r\n"
+    + "0,9;Cutting;0,02;0,25\r\n"
+    + ";;;\r\n"
+    + "80%;Sanding;0,05;0,4\r\n"
+    + "7,5E-1;Finishing;0,01;0,6\r\n"
+  with_tool(() => {
+    write_file("line.csv", sheet)
+    expect run_command("line.csv --room 3 --speeds --speed-cut 12,5% --repair-cut 50%")
+      == CommandResult { stdout: saved_report("speeds_with_semicolons") }
+  })
+}
+
+test "a sheet with semicolons is refused for its own mistake" with scenarios {
+  bad_stop = "stop must be a chance from 0 to 1, such as 0.05, 5% or 1/20"
+  (sheet, message) = each(
+    (
+      "station;stop;repair\nCut;0,02;0,25\nSand;0,05;0,2\nFinish;0,01;0,5\n",
+      "the first row has no column named restart",
+    ),
+    (
+      "station;stop;restart\nCut;0,02;0,25\n;;\nSand;1/1.000;0,2\nFinish;0,01;0,5\n",
+      "line 4: {bad_stop}",
+    ),
+    (
+      "station;stop;restart\nCut;0,02;0,25\nSand;1E-1000;0,2\nFinish;0,01;0,5\n",
+      "line 3: {bad_stop}",
+    ),
+    (
+      "station;stop;restart;note\nCut;0,02;0,25;\nSand;0,05;0,2;\nFinish;0,01;0,5;\n;;;checked in May\n",
+      "line 5: the station has no name",
+    ),
+  )
+  with_tool(() => {
+    write_file("line.csv", sheet)
+    expect run_command("line.csv --room 1") == refusal(message)
+  })
+}
+
+data SavedRow { stop: SavedChance, restart: SavedChance, empty_cells_after: u8 }
+
+test "the report is the same however the sheet was saved" (
+  rows: [SavedRow; 3],
+  cut: SavedChance,
+  has_semicolons: Bool,
+) with scenarios {
+  var plain = "station,stop,restart\n"
+  var writer = csv.Writer.for_programs(if has_semicolons { ';' } else { ',' })
+  writer.write_row(["Station\u{a0}", "\u{a0}stop", "restart"])
+  for at, row in rows {
+    name = "Bàn {at}; cắt, dán"
+    plain.add("\"{name}\",{row.stop.thousandths}/1000,{row.restart.thousandths}/1000\n")
+    writer.write_row([name, row.stop.cell(), row.restart.cell()])
+    if row.empty_cells_after > 0 { writer.write_row(List.filled(row.empty_cells_after, "")) }
+  }
+
+  saved = "\u{feff}{writer.take_text()}"
+  with_tool(() => {
+    expected = run_command("- --room 1 --exact --repair-cut {cut.thousandths}/1000", input: plain)
+    expect expected.exit_code == 0
+    expect run_command("- --room 1 --exact --repair-cut {cut.cell()}", input: saved) == expected
+  })
+}
+
+test "the report with speeds is the same however the sheet was saved" (
+  rows: [SavedSlowRow; 3],
+  cut: SavedChance,
+  has_semicolons: Bool,
+) with scenarios {
+  set_time_limit(120s)
+  var plain = "station,stop,restart,speed\n"
+  var writer = csv.Writer.for_programs(if has_semicolons { ';' } else { ',' })
+  writer.write_row(["Speed\u{a0}", "station", "stop", "restart"])
+  for at, SavedSlowRow { stop, restart, speed } in rows {
+    plain.add("{at},{stop.thousandths}/1000,{restart.thousandths}/1000,{speed.thousandths}/1000\n")
+    writer.write_row([speed.cell(), "{at}", stop.cell(), restart.cell()])
+  }
+
+  saved = writer.take_text()
+  command = "- --room 0 --speeds --exact --speed-cut"
+  with_tool(() => {
+    expected = run_command("{command} {cut.thousandths}/1000", input: plain)
+    expect expected.exit_code == 0
+    expect run_command("{command} {cut.cell()}", input: saved) == expected
+  })
+}

@@ -72,16 +72,11 @@ test "a slow station brings the warning with less room" with scenarios {
 
 // No station ever stops, which keeps this quick however many spaces there are.
 test "a large placement today brings the warning, even with little room" with scenarios {
-  sheet = "station,stop,restart,speed\nA,0%,1,1\nB,0%,1,1\nC,0%,1,1\nD,0%,1,1\n"
+  (heading, option) = each(("speed", "--speeds"), ("note", ""))
+  sheet = "station,stop,restart,{heading}\nA,0%,1,1\nB,0%,1,1\nC,0%,1,1\nD,0%,1,1\n"
   (count, expected) = each((1, ""), (4, warning), (1 << 56, warning))
   with_tool(() => {
-    command = "- --room 1 --today {count}+{count}+{count}"
-    outcome = if each(true, false) {
-      run_command("{command} --speeds", input: sheet)
-    } else {
-      run_command(command, input: sheet.replace("speed", "note"))
-    }
-
+    outcome = run_command("- --room 1 --today {count}+{count}+{count} {option}", input: sheet)
     expect outcome.exit_code == 0 and outcome.stderr == too_little_room(3 * count) + expected
     expect outcome.stdout.contains(" it has {3 * count} spaces, and the room holds 1\n")
   })

@@ -2,7 +2,7 @@
 import csv
 import server/scenarios { CommandResult, run_command, write_file }
 import ../main { refusal, saved_report, with_tool }
-import ./sheets { SavedChance, SavedSlowRow }
+import ./sheets { SavedChance, SavedRow }
 
 test "a sheet that's saved with Vietnamese settings" with scenarios {
   sheet = "\u{feff}station;stop;restart;ghi chú, nếu có\r\n"
@@ -83,50 +83,37 @@ test "a sheet with semicolons is refused for its own mistake" with scenarios {
   })
 }
 
-data SavedRow { stop: SavedChance, restart: SavedChance, empty_cells_after: u8 }
+const plain_headings: List<Text> = ["station", "stop", "restart", "speed"]
+const saved_headings: List<Text> = ["Speed\u{a0}", "Station\u{a0}", "\u{a0}stop", "restart"]
 
 test "the report is the same however the sheet was saved" (
   rows: [SavedRow; 3],
+  empty_cells_after: [u8; 3],
   cut: SavedChance,
   has_semicolons: Bool,
-) with scenarios {
-  var plain = "station,stop,restart\n"
-  var writer = csv.Writer.for_programs(if has_semicolons { ';' } else { ',' })
-  writer.write_row(["Station\u{a0}", "\u{a0}stop", "restart"])
-  for at, row in rows {
-    name = "Bàn {at}; cắt, dán"
-    plain.add("\"{name}\",{row.stop.thousandths}/1000,{row.restart.thousandths}/1000\n")
-    writer.write_row([name, row.stop.cell(), row.restart.cell()])
-    if row.empty_cells_after > 0 { writer.write_row(List.filled(row.empty_cells_after, "")) }
-  }
-
-  saved = "\u{feff}{writer.take_text()}"
-  with_tool(() => {
-    expected = run_command("- --room 1 --exact --repair-cut {cut.thousandths}/1000", input: plain)
-    expect expected.exit_code == 0
-    expect run_command("- --room 1 --exact --repair-cut {cut.cell()}", input: saved) == expected
-  })
-}
-
-test "the report with speeds is the same however the sheet was saved" (
-  rows: [SavedSlowRow; 3],
-  cut: SavedChance,
-  has_semicolons: Bool,
+  has_byte_order_mark: Bool,
 ) with scenarios {
   set_time_limit(120s)
-  var plain = "station,stop,restart,speed\n"
-  var writer = csv.Writer.for_programs(if has_semicolons { ';' } else { ',' })
-  writer.write_row(["Speed\u{a0}", "station", "stop", "restart"])
-  for at, SavedSlowRow { stop, restart, speed } in rows {
-    plain.add("{at},{stop.thousandths}/1000,{restart.thousandths}/1000,{speed.thousandths}/1000\n")
-    writer.write_row([speed.cell(), "{at}", stop.cell(), restart.cell()])
+
+  // Without --speeds, both sheets leave out the speeds: the last column of one, and the other's
+  // first.
+  (options, left_out) = each(("--room 1 --repair-cut", 1), ("--room 0 --speeds --speed-cut", 0))
+  var plain = csv.Writer.for_programs(',')
+  var saved = csv.Writer.for_programs(if has_semicolons { ';' } else { ',' })
+  plain.write_row(plain_headings[..4 - left_out])
+  saved.write_row(saved_headings[left_out..])
+  for at, SavedRow { stop, restart, speed } in rows {
+    name = "Bàn {at}; cắt, dán"
+    plain.write_row([name, stop.plain(), restart.plain(), speed.plain()][..4 - left_out])
+    saved.write_row([speed.cell(), name, stop.cell(), restart.cell()][left_out..])
+    if empty_cells_after[at] > 0 { saved.write_row(List.filled(empty_cells_after[at], "")) }
   }
 
-  saved = writer.take_text()
-  command = "- --room 0 --speeds --exact --speed-cut"
+  plain_sheet = plain.take_text()
+  saved_sheet = "{if has_byte_order_mark { "\u{feff}" } else { "" }}{saved.take_text()}"
   with_tool(() => {
-    expected = run_command("{command} {cut.thousandths}/1000", input: plain)
+    expected = run_command("- --exact {options} {cut.plain()}", input: plain_sheet)
     expect expected.exit_code == 0
-    expect run_command("{command} {cut.cell()}", input: saved) == expected
+    expect run_command("- --exact {options} {cut.cell()}", input: saved_sheet) == expected
   })
 }

@@ -10,17 +10,20 @@ pub const three_benches = "station,stop,restart\nCutting,2%,25%\nSanding,5%,20%\
 // Only the sander ever stops.
 pub const lone_sander = "station,stop,restart\nCắt,0,1\nChà nhám,10%,1/4\nSơn,0,1\n"
 
+type Notation = decimal | percent | ratio | exponent | exponent_percent
+type Thousandths = Int where 1 <= it <= 1000
+
 // A chance that's drawn together with the way that it's written.
-pub type Notation = decimal | percent | ratio | exponent | exponent_percent
-pub type Thousandths = Int where 1 <= it <= 1000
 pub data SavedChance { thousandths: Thousandths, notation: Notation, has_comma: Bool }
+
+pub fn SavedChance.plain(self) -> Text { "{@thousandths}/1000" }
 
 pub fn SavedChance.cell(self) -> Text {
   count = @thousandths
   written = match @notation {
     :decimal => "{count / 1000}.{(count % 1000).zero_pad(3)}"
     :percent => "{count / 10}.{count % 10}%"
-    :ratio => "{count}/1000"
+    :ratio => @plain()
     :exponent => "{count / 100}.{(count % 100).zero_pad(2)}E-01"
     :exponent_percent => "0.{count.zero_pad(4)}e+3%"
   }
@@ -28,4 +31,4 @@ pub fn SavedChance.cell(self) -> Text {
   if @has_comma { written.replace(".", ",") } else { written }
 }
 
-pub data SavedSlowRow { stop: SavedChance, restart: SavedChance, speed: SavedChance }
+pub data SavedRow { stop: SavedChance, restart: SavedChance, speed: SavedChance }

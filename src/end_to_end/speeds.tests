@@ -1,7 +1,7 @@
 // Slow stations, with --speeds.
 import server/scenarios { CommandResult, run_command, write_file }
 import ../main { refusal, saved_report, with_tool }
-import ./sheets { SavedSlowRow, lone_sander, slow_assembly }
+import ./sheets { SavedRow, lone_sander, slow_assembly }
 
 test "without --speeds, a speed column only brings a note" with scenarios {
   sheet =
@@ -83,8 +83,7 @@ test "with every speed 1, no quicker work adds output" with scenarios {
   })
 }
 
-test "with every speed 1, --speeds only adds to the report" (rows: [SavedSlowRow; 3])
-    with scenarios {
+test "with every speed 1, --speeds only adds to the report" (rows: [SavedRow; 3]) with scenarios {
   set_time_limit(120s)
   var sheet = "station;stop;restart;speed\n"
   for at, row in rows {

@@ -1,7 +1,7 @@
 // Today's placement, when it fits the room. One that doesn't is in today_too_large.tests.
 import server/scenarios { CommandResult, run_command, write_file }
 import ../main { between, saved_report, with_tool }
-import ./sheets { SavedSlowRow, chairs, three_benches }
+import ./sheets { SavedRow, chairs, three_benches }
 
 // The two printed outputs differ by 0.001094, but the gain is rounded from the exact difference.
 test "--today adds today's output and the gain from moving" with scenarios {
@@ -78,7 +78,7 @@ test "--today with --speeds and --exact" with scenarios {
 
 // Each placement of the whole room has its own line among the fractions.
 test "today's output is that placement's own, and the tables of placements don't change" (
-  rows: [SavedSlowRow; 3],
+  rows: [SavedRow; 3],
   is_upstream: Bool,
 ) with scenarios {
   set_time_limit(120s)

@@ -1,6 +1,7 @@
 // The command line and the exit codes. Each other subject has a file in end_to_end/, and those
 // files share the helpers here.
 import server/scenarios { CommandResult, run_command, write_file }
+import ./end_to_end/messages { refusal }
 import ./end_to_end/sheets { chairs, lone_sander, slow_assembly, three_benches }
 
 // The machine starts with no files, so a command reads only what its own test gives it.
@@ -15,10 +16,6 @@ pub fn saved_report(name: Str) -> Text {
   contents.utf8() else panic("a report is UTF-8")
 }
 
-pub fn refusal(message: Str) -> CommandResult {
-  CommandResult { exit_code: 1, stderr: "carts: {message}\n" }
-}
-
 pub fn between(text: Str, start: Str, end: Str) -> Text {
   rest = text.cut_text(start).1 else panic("the report has that text")
   rest.cut_text(end).0
@@ -30,6 +27,10 @@ test "stations that can't be read exit with 1" with scenarios {
     expect run_command("- --room 1") == refusal("expected 3 or 4 stations, but found 0")
     expect run_command("- --room 1", input: "{lone_sander}Packing,5,1")
       == refusal("line 5: stop must be a chance from 0 to 1, such as 0.05, 5% or 1/20")
+    expect run_command("- --room 1", input: "{chairs}Packing,1%,50%\n")
+      == refusal("expected 3 or 4 stations, but found 5")
+    expect run_command("- --room 1", input: three_benches.replace("5%,20%", "5%,0"))
+      == refusal("line 3: restart must be above 0, or one stop would halt the line for good")
 
     write_file("old.csv", [0x53, 0xf5, 0x6e])
     expect run_command("old.csv --room 1") == refusal("the stations have to be in UTF-8")

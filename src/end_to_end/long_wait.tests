@@ -1,17 +1,13 @@
 // The warning of a long wait. The timed runs behind its estimate are in ../effort.tests.
-import server/scenarios { run_command }
-import ../main { with_tool }
-import ./sheets { lone_sander }
-import ./today_too_large { too_little_room }
-
-const warning =
-  "carts: this may take a long time to solve exactly; less room or fewer digits is quicker\n"
+import server/scenarios { CommandResult, run_command }
+import ../main { saved_report, with_tool }
+import ./messages { long_wait_warning, too_little_room }
 
 test "a large room gets a warning, and is still solved" with scenarios {
+  sheet = "station,stop,restart\nCutting,0,1\nSanding,10%,25%\nAssembly,0,1\nFinishing,0,1\n"
   with_tool(() => {
-    outcome = run_command("- --room 10", input: "{lone_sander}Packing,0,1\n")
-    expect outcome.stderr == warning
-    expect outcome.exit_code == 0 and outcome.stdout.contains("Left unused: 10 spaces")
+    expect run_command("- --room 10", input: sheet)
+      == CommandResult { stdout: saved_report("large_room"), stderr: long_wait_warning }
   })
 }
 
@@ -25,7 +21,7 @@ test "a spreadsheet's 15 digits get the warning with less room" with scenarios {
     Finishing,0,0.294117647058824
     """
   with_tool(() => {
-    expect run_command("- --room 9", input: stations).stderr == warning
+    expect run_command("- --room 9", input: stations).stderr == long_wait_warning
   })
 }
 
@@ -45,7 +41,7 @@ test "one long number brings the warning, wherever it is" with scenarios {
 
   with_tool(() => {
     outcome = run_command("- --room {room} --repair-cut {numbers[2]}", input: stations)
-    expect outcome.exit_code == 0 and outcome.stderr == if is_long { warning } else { "" }
+    expect outcome.exit_code == 0 and outcome.stderr == if is_long { long_wait_warning } else { "" }
   })
 }
 
@@ -53,7 +49,8 @@ test "one long number brings the warning, wherever it is" with scenarios {
 test "with --speeds, a long speed or speed cut brings the warning" with scenarios {
   set_time_limit(120s)
   long = "0.{"7".repeat(1000)}"
-  (speed, cut, expected) = each(("0.7", "0.1", ""), (long, "0.1", warning), ("0.7", long, warning))
+  (speed, cut, expected) =
+    each(("0.7", "0.1", ""), (long, "0.1", long_wait_warning), ("0.7", long, long_wait_warning))
   sheet = "station,stop,restart,speed\nA,0,1,1\nB,0.1,0.2,{speed}\nC,0,1,1\nD,0,1,1\n"
   with_tool(() => {
     outcome = run_command("- --room 4 --speeds --speed-cut {cut}", input: sheet)
@@ -62,7 +59,7 @@ test "with --speeds, a long speed or speed cut brings the warning" with scenario
 }
 
 test "a slow station brings the warning with less room" with scenarios {
-  (speed, expected) = each(("1", ""), ("0.77777", warning))
+  (speed, expected) = each(("1", ""), ("0.77777", long_wait_warning))
   sheet = "station,stop,restart,speed\nA,0,1,1\nB,0.11111,0.22222,{speed}\nC,0,0.3,1\nD,0,1,1\n"
   with_tool(() => {
     outcome = run_command("- --room 9 --speeds", input: sheet)
@@ -74,7 +71,7 @@ test "a slow station brings the warning with less room" with scenarios {
 test "a large placement today brings the warning, even with little room" with scenarios {
   (heading, option) = each(("speed", "--speeds"), ("note", ""))
   sheet = "station,stop,restart,{heading}\nA,0%,1,1\nB,0%,1,1\nC,0%,1,1\nD,0%,1,1\n"
-  (count, expected) = each((1, ""), (4, warning), (1 << 56, warning))
+  (count, expected) = each((1, ""), (4, long_wait_warning), (1 << 56, long_wait_warning))
   with_tool(() => {
     outcome = run_command("- --room 1 --today {count}+{count}+{count} {option}", input: sheet)
     expect outcome.exit_code == 0 and outcome.stderr == too_little_room(3 * count) + expected

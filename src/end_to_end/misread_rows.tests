@@ -2,11 +2,8 @@
 import csv
 import random
 import server/scenarios { CommandResult, run_command }
-import ../main { between, refusal, saved_report, with_tool }
-
-fn joined_lines_note(line_number: Int) -> Text {
-  "carts: line {line_number}: several lines were read as one cell; look for a stray quote mark\n"
-}
+import ../main { between, saved_report, with_tool }
+import ./messages { joined_lines_note, refusal, split_number_note }
 
 test "two ditto marks take in a station's row, and bring a note" with scenarios {
   sheet = """
@@ -90,17 +87,14 @@ test "a row is noted once, just if one of its cells has a line break and the sep
 
 test "a lost station's note comes before a complaint about --today, but not with a refusal"
     with scenarios {
-  sheet = "station,stop,restart,notes\nA,0,1,\nB,0,1,\"\nC,0,1,\"\n"
+  sheet = "station,stop,restart,notes\nCutting,2%,25%,\nSanding,5%,20%,\"\nAssembly,1%,50%,\"\n"
+  complaint = "carts: --today needs 2 numbers, one for each waiting area (see --help)\n"
   with_tool(() => {
     expect run_command("- --room 3", input: sheet)
       == refusal("expected 3 or 4 stations, but found 2")
-    outcome = run_command("- --room 3 --today 1+1+1", input: "{sheet}D,0,1,\n")
-    expect outcome.exit_code == 2 and outcome.stderr.starts_with(joined_lines_note(3))
+    expect run_command("- --room 3 --today 1+1+1", input: "{sheet}Finishing,3%,30%,\n")
+      == CommandResult { exit_code: 2, stderr: joined_lines_note(3) + complaint }
   })
-}
-
-fn split_number_note(line_number: Int) -> Text {
-  "carts: line {line_number}: a number with a decimal comma has to be quoted, or it's two cells\n"
 }
 
 test "an unquoted decimal comma is read as two cells, and brings a note" with scenarios {
@@ -115,6 +109,19 @@ test "an unquoted decimal comma is read as two cells, and brings a note" with sc
       == CommandResult { stdout: saved_report("split_number"), stderr: split_number_note(2) }
     quoted = run_command("- --room 2", input: sheet.replace("1,5%,25%", "\"1,5%\",25%,"))
     expect quoted.stdout.contains("\nOutput: 0.732775 carts a period\n") and quoted.stderr == ""
+  })
+}
+
+test "a speed with an unquoted decimal comma brings the note too" with scenarios {
+  sheet = """
+    station,stop,restart,speed,notes
+    Cutting,2%,25%,3/4,
+    Sanding,5%,20%,1,5%
+    Finishing,3%,30%,1,
+    """
+  with_tool(() => {
+    expect run_command("- --room 1 --speeds", input: sheet)
+      == CommandResult { stdout: saved_report("split_speed"), stderr: split_number_note(3) }
   })
 }
 

@@ -1,7 +1,8 @@
 // How stations' names are printed and compared.
 import server/scenarios { CommandResult, run_command }
-import ../main { refusal, saved_report, with_tool }
+import ../main { saved_report, with_tool }
 import ../samples { Gap }
+import ./messages { refusal }
 import ./sheets { lone_sander }
 
 test "a name can't send control codes to the terminal" with scenarios {

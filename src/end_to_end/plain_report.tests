@@ -22,6 +22,15 @@ test "a four-station report in full" with scenarios {
   })
 }
 
+test "README.md's first example in full" with scenarios {
+  set_time_limit(120s)
+  with_tool(() => {
+    write_file("chairs.csv", chairs)
+    expect run_command("chairs.csv --room 6")
+      == CommandResult { stdout: saved_report("chairs_room_6") }
+  })
+}
+
 // These fractions come from a separate program that uses plain Gaussian elimination.
 test "--exact adds the results as fractions in lowest terms" with scenarios {
   stations = "station,stop,restart\nA,1/2,1/2\nB,1/2,1/4\nC,1/4,1\n"

@@ -1,7 +1,8 @@
 // The ways that a sheet can be saved: its separator, headings, empty rows and notations.
 import csv
 import server/scenarios { CommandResult, run_command, write_file }
-import ../main { refusal, saved_report, with_tool }
+import ../main { saved_report, with_tool }
+import ./messages { refusal }
 import ./sheets { SavedChance, SavedRow }
 
 test "a sheet that's saved with Vietnamese settings" with scenarios {
@@ -54,6 +55,17 @@ test "speeds in a sheet with semicolons, and both cuts" with scenarios {
     write_file("line.csv", sheet)
     expect run_command("line.csv --room 3 --speeds --speed-cut 12,5% --repair-cut 50%")
       == CommandResult { stdout: saved_report("speeds_with_semicolons") }
+  })
+}
+
+test "a sheet with look-alike and repeated headings, and a control code in a name" with scenarios {
+  sheet = "station,stop\u{a0},stop,restart,unit,unit\n"
+    + "Cutting,50%,2%,25%,h,h\n"
+    + "Sand\u{7}ing,50%,5%,20%,h,h\n"
+    + "Finishing,50%,3%,30%,h,h\n"
+  with_tool(() => {
+    expect run_command("- --room 1 --repair-cut 0", input: sheet)
+      == CommandResult { stdout: saved_report("odd_headings") }
   })
 }
 

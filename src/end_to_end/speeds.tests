@@ -1,15 +1,15 @@
 // Slow stations, with --speeds.
 import server/scenarios { CommandResult, run_command, write_file }
-import ../main { refusal, saved_report, with_tool }
+import ../main { saved_report, with_tool }
+import ./messages { ignored_speeds, refusal }
 import ./sheets { SavedRow, lone_sander, slow_assembly }
 
 test "without --speeds, a speed column only brings a note" with scenarios {
   sheet =
     "station,stop,restart,speed\nCutting,2%,25%,quick\nSanding,5%,20%,1/2\nFinishing,3%,30%,\n"
-  note = "carts: the speed column is ignored; --speeds would use it\n"
   with_tool(() => {
     expect run_command("- --room 2", input: sheet)
-      == CommandResult { stdout: saved_report("three_benches"), stderr: note }
+      == CommandResult { stdout: saved_report("three_benches"), stderr: ignored_speeds }
   })
 }
 

@@ -1,11 +1,8 @@
 // A placement today that has more spaces than the room.
 import server/scenarios { CommandResult, run_command }
 import ../main { saved_report, with_tool }
+import ./messages { long_wait_warning, too_little_room }
 import ./sheets { lone_sander, three_benches }
-
-pub fn too_little_room(needed: Int) -> Text {
-  "carts: today's placement can't be kept in this room; --room {needed} would hold it\n"
-}
 
 test "the report says why today's placement can't be kept" with scenarios {
   with_tool(() => {
@@ -51,5 +48,16 @@ test "today's placement isn't kept on a tie either, if it doesn't fit" with scen
       "Gain from moving: none",
       "Today's placement can't be kept: it has 2 spaces, and the room holds 1",
     ]
+  })
+}
+
+// No station ever stops, which keeps this quick.
+test "a placement of over a thousand spaces is counted in plain digits" with scenarios {
+  sheet = "station,stop,restart\nCutting,0,1\nSanding,0,1\nFinishing,0,1\n"
+  with_tool(() => {
+    expect run_command("- --room 1 --today 0600+600", input: sheet) == CommandResult {
+      stdout: saved_report("today_1200_spaces"),
+      stderr: too_little_room(1200) + long_wait_warning,
+    }
   })
 }

@@ -1,5 +1,5 @@
 import ./performance
-import ./samples { SlowLine, station }
+import ./samples { SlowLine, lone_sander, station }
 
 test "the bottleneck is the lowest on its own, and needn't be the slowest or the most broken" {
   found = find([station("0", "1", "1/2"), station("1/4", "1/2", "3/5"), station("1/2", "1/2")])
@@ -26,6 +26,6 @@ test "no line outdoes its bottleneck, and a perfect line around it matches it" (
   spaces = List.filled_by(stations.size - 1, area => Size(area % 2))
   expect performance.solve(stations, spaces).output().compare(found.output) <= 0
 
-  alone = [station("0", "1"), stations[found.station], station("0", "1")]
+  alone = lone_sander(stations[found.station])
   expect performance.solve(alone, [0, 0]).output().compare(found.output) == 0
 }

@@ -1,4 +1,4 @@
-import ./samples { DrawnLine, number, station }
+import ./samples { lone_sander, number, station }
 
 fn advice_for(stations: [Station], cut: Str, kind: Kind = :repair) -> Advice {
   advise(
@@ -38,8 +38,7 @@ test "nothing is advised if nothing helps" {
 }
 
 test "a quarter off a lone slow sander's time for a cart adds a third to the output" {
-  stations = [station("0", "1"), station("0", "1/2", "1/2"), station("0", "1")]
-  advice = advice_for(stations, "1/4", :speed)
+  advice = advice_for(lone_sander(station("0", "1/2", "1/2")), "1/4", :speed)
   expect advice.trials.map(trial => trial.improved.exact()) == ["1", "2/3", "1"]
   expect advice.trials.map(trial => trial.output.exact()) == ["1/2", "2/3", "1/2"]
   expect advice.best_station == 1
@@ -47,7 +46,7 @@ test "a quarter off a lone slow sander's time for a cart adds a third to the out
 
 // On its own the sander does speed × restart / (restart + stop), which is 1/4 to begin with.
 test "each kind of trial changes its own rate, and keeps the other" {
-  stations = [station("0", "1"), station("1/4", "1/4", "1/2"), station("0", "1")]
+  stations = lone_sander(station("1/4", "1/4", "1/2"))
   expect advice_for(stations, "1/2", :repair).trials[1].output.exact() == "1/3"
   expect advice_for(stations, each("1/2", "3/4", "1"), :speed).trials[1].output.exact() == "1/2"
 }

@@ -1,4 +1,4 @@
-import ./samples { station }
+import ./samples { lone_sander, station }
 
 fn activities(state: State, spaces: [Size]) -> List<Activity> {
   List.filled_by(state.conditions.size, at => state.activity(spaces, at))
@@ -47,7 +47,7 @@ test "a working station may stop, a broken one may restart, and an idle one stay
 }
 
 test "an outcome that has no chance is left out" {
-  outcomes = State(2).outcomes([station("0", "1"), station("1", "1"), station("0", "1")], [1, 1])
+  outcomes = State(2).outcomes(lone_sander(station("1", "1")), [1, 1])
   expect outcomes is [only] and only.state.conditions == [:ready, :broken, :ready]
 }
 

@@ -1,5 +1,5 @@
 import ./plain_model
-import ./samples { DrawnLine, FineLine, SlowLine, number, station }
+import ./samples { DrawnLine, FineLine, SlowLine, SmallArea, lone_sander, number, station }
 
 fn Performance.exact_shares(self, at: Size) -> Text {
   Activity.all.map(activity => @share(at, activity).exact()).join(" ")
@@ -10,8 +10,7 @@ test "a line that never stops finishes a cart every period" {
 }
 
 test "a lone unreliable sander blocks the cutters and starves the finishers, whatever the space" {
-  stations = [station("0", "1"), station("1/10", "1/2"), station("0", "1")]
-  solved = solve(stations, [each(0, 3), each(0, 3)])
+  solved = solve(lone_sander(), [each(0, 3), each(0, 3)])
   expect solved.exact_shares(0) == "5/6 0 1/6 0"
   expect solved.exact_shares(1) == "5/6 1/6 0 0"
   expect solved.exact_shares(2) == "5/6 0 0 1/6"
@@ -30,10 +29,7 @@ test "a chance far too small for a float still counts" {
 }
 
 test "a lone slow sander works all the time, and sets the pace whatever the space" {
-  solved = solve(
-    [station("0", "1"), station("0", "1", "2/3"), station("0", "1")],
-    [each(0, 3), each(0, 3)],
-  )
+  solved = solve(lone_sander(station("0", "1", "2/3")), [each(0, 3), each(0, 3)])
   expect solved.output().exact() == "2/3"
   expect solved.exact_shares(0) == "2/3 0 1/3 0"
   expect solved.exact_shares(1) == "1 0 0 0"
@@ -66,8 +62,6 @@ test "every kind of three-station line with speeds has one long run" {
   }
 }
 
-type Space = Size where it <= 2
-
 fn expect_plain_shares(stations: [Station], spaces: [Size]) {
   solved = solve(stations, spaces)
   plain = plain_model.long_run(stations, spaces)
@@ -79,7 +73,7 @@ fn expect_plain_shares(stations: [Station], spaces: [Size]) {
   }
 }
 
-test "every share agrees with the plain model" (drawn: DrawnLine, drawn_spaces: [Space; 3]) {
+test "every share agrees with the plain model" (drawn: DrawnLine, drawn_spaces: [SmallArea; 3]) {
   set_time_limit(120s)
   stations = drawn.stations()
   expect_plain_shares(stations, drawn_spaces[..stations.size - 1].map(space => Size(space)))
@@ -107,7 +101,7 @@ test "the plain model agrees on the example line, with one large area or several
 // These are exact, and the solver relies on neither.
 test "stops equal restarts, and a reversed line has the same output" (
   drawn: DrawnLine,
-  drawn_spaces: [Space; 3],
+  drawn_spaces: [SmallArea; 3],
 ) {
   set_time_limit(120s)
   stations = drawn.stations()
@@ -122,9 +116,9 @@ test "stops equal restarts, and a reversed line has the same output" (
 }
 
 // A slow station has three conditions to be in, so these lines get less room.
-type SmallAreas = [Space; 3] where it[0] + it[1] + it[2] <= 2
+type TightAreas = [SmallArea; 3] where it[0] + it[1] + it[2] <= 2
 
-test "the plain model agrees when stations are slow" (drawn: SlowLine, areas: SmallAreas) {
+test "the plain model agrees when stations are slow" (drawn: SlowLine, areas: TightAreas) {
   set_time_limit(120s)
   stations = drawn.stations()
   expect_plain_shares(stations, areas[..stations.size - 1].map(space => Size(space)))
@@ -147,7 +141,7 @@ test "the plain model agrees on the example line with finer speeds and more room
 
 test "a speed times its working share is the output, and a reversed line has the same" (
   drawn: SlowLine,
-  areas: SmallAreas,
+  areas: TightAreas,
 ) {
   set_time_limit(120s)
   stations = drawn.stations()

@@ -1,4 +1,4 @@
-import ./samples { DrawnLine, station }
+import ./samples { DrawnLine, SmallArea, SmallRoom, lone_sander, station }
 
 expect "{placements(2, 2)}" == "[[0, 2], [1, 1], [2, 0]]"
 expect "{placements(3, 0)}" == "[[0, 0, 0]]"
@@ -41,8 +41,7 @@ test "among four equal stations, a tie between mirror images goes downstream" {
 }
 
 test "room that adds nothing is left unused" {
-  stations = [station("0", "1"), station("1/10", "1/2"), station("0", "1")]
-  expect survey(stations, 3).recommended.spaces == [0, 0]
+  expect survey(lone_sander(), 3).recommended.spaces == [0, 0]
 }
 
 test "a difference far too small to print decides the placement" {
@@ -51,8 +50,6 @@ test "a difference far too small to print decides the placement" {
   expect survey([worse, usual, usual], 1).recommended.spaces == [1, 0]
   expect survey([usual, usual, worse], 1).recommended.spaces == [0, 1]
 }
-
-type SmallRoom = Size where it <= 3
 
 test "nothing that fits beats the recommended placement" (drawn: DrawnLine, room: SmallRoom) {
   set_time_limit(120s)
@@ -69,9 +66,7 @@ test "nothing that fits beats the recommended placement" (drawn: DrawnLine, room
 test "today's placement wins a tie with one that's further downstream, or has fewer spaces" {
   equal = List.filled(3, station("1/10", "1/2"))
   expect survey(equal, 3, today: [2, 1]).recommended.spaces == [2, 1]
-
-  lone_sander = [station("0", "1"), station("1/10", "1/2"), station("0", "1")]
-  expect survey(lone_sander, 3, today: [2, 0]).recommended.spaces == [2, 0]
+  expect survey(lone_sander(), 3, today: [2, 0]).recommended.spaces == [2, 0]
 }
 
 test "a gain far too small to print is worth a move" {
@@ -83,17 +78,13 @@ test "a gain far too small to print is worth a move" {
 test "today's placement isn't recommended if it doesn't fit, even if it's as good or better" {
   equal = List.filled(3, station("1/10", "1/2"))
   expect survey(equal, 3, today: [2, 2]).recommended.spaces == [1, 2]
-
-  lone_sander = [station("0", "1"), station("1/10", "1/2"), station("0", "1")]
-  expect survey(lone_sander, 3, today: [2, 2]).recommended.spaces == [0, 0]
+  expect survey(lone_sander(), 3, today: [2, 2]).recommended.spaces == [0, 0]
 }
-
-type Space = Size where it <= 2
 
 test "today's placement is kept just when it fits and ties, and changes nothing else" (
   drawn: DrawnLine,
   room: SmallRoom,
-  areas: [Space; 3],
+  areas: [SmallArea; 3],
 ) {
   set_time_limit(120s)
   stations = drawn.stations()

@@ -1,8 +1,6 @@
 import ./improvement
 import ./placement
-import ./samples { DrawnLine, number }
-
-type SmallRoom = Size where it <= 3
+import ./samples { DrawnLine, SmallRoom, number }
 
 test "placements are ranked best first, with ties furthest downstream first" (
   drawn: DrawnLine,

@@ -1,4 +1,4 @@
-// Lines for the other tests to use.
+// Lines, placements and white space for the other tests to use.
 import ./fraction { Fraction }
 import ./line { Station }
 
@@ -11,6 +11,15 @@ pub fn number(text: Str) -> Fraction { fraction.parse(text) else panic("the test
 pub fn furniture_line() -> List<Station> {
   [station("2%", "25%"), station("5%", "20%"), station("1%", "50%"), station("3%", "30%")]
 }
+
+// The stations on either side never stop and are never slow, so only the sander holds the line up.
+pub fn lone_sander(sander: Station = station("1/10", "1/2")) -> List<Station> {
+  [station("0", "1"), sander, station("0", "1")]
+}
+
+// These are counts of cart spaces, in the whole line and in one waiting area.
+pub type SmallRoom = Size where it <= 3
+pub type SmallArea = Size where it <= 2
 
 // Chances come in quarters, so that ties, certainties and stations that never stop are all common.
 pub type StopQuarters = u8 where it <= 4
@@ -47,8 +56,7 @@ pub fn FineLine.stations(self) -> List<Station> {
 
 fn odds(ways_for: Int, ways_against: Int) -> Text { "{ways_for}/{ways_for + ways_against}" }
 
-// All of Unicode's white space. The tab and the line breaks come first.
-const white_space: List<Text> = [
+const tab_and_line_breaks: List<Text> = [
   "\t",
   "\n",
   "\u{b}",
@@ -57,6 +65,9 @@ const white_space: List<Text> = [
   "\u{85}",
   "\u{2028}",
   "\u{2029}",
+]
+
+const other_white_space: List<Text> = [
   " ",
   "\u{a0}",
   "\u{1680}",
@@ -76,13 +87,18 @@ const white_space: List<Text> = [
   "\u{3000}",
 ]
 
-pub type Space = Size where it < white_space.size
+// All of Unicode's white space.
+const white_space: List<Text> = tab_and_line_breaks + other_white_space
+
+type WhiteSpace = Size where it < white_space.size
 
 // A run of white space, which is never empty.
-pub data Gap { first: Space, more: [Space?; 2] }
+pub data Gap { first: WhiteSpace, more: [WhiteSpace?; 2] }
 
-fn Gap.spaces(self) -> List<Space> { [@first] + @more.filter_map(space => space) }
+pub fn Gap.text(self) -> Text {
+  ([@first] + @more.filter_map(at => at)).map(at => white_space[at]).join("")
+}
 
-pub fn Gap.text(self) -> Text { @spaces().map(space => white_space[space]).join("") }
-
-pub fn Gap.has_break_or_tab(self) -> Bool { @spaces().any(space => space < 8) }
+pub fn Gap.has_break_or_tab(self) -> Bool {
+  tab_and_line_breaks.any(char => @text().contains(char))
+}

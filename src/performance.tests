@@ -36,28 +36,27 @@ test "a lone slow sander works all the time, and sets the pace whatever the spac
   expect solved.exact_shares(2) == "2/3 0 0 1/3"
 }
 
-// Where a line can get to depends only on which of its chances are 0 or 1. So these are all the
-// kinds of line that there are at full speed, and solving would panic if one had two long runs.
+// Where a line can get to depends only on which of its chances and speeds are 0 or 1. So these are
+// all the kinds of line that there are, and solving would panic if one had two long runs. With slow
+// stations there are far more kinds, so those are only tried on three stations.
 test "every kind of line has one long run" {
   set_time_limit(120s)
-  kinds = ["0", "1/2", "1"].flat_map(stop => ["1/2", "1"].map(restart => station(stop, restart)))
-  spaces: List<Size> = each([0, 0], [1, 2], [2, 1], [0, 0, 0], [1, 0, 1], [0, 2, 0])
+  (speeds, spaces): (List<Text>, List<Size>) = each(
+    (["1"], [0, 0]),
+    (["1"], [1, 2]),
+    (["1"], [2, 1]),
+    (["1"], [0, 0, 0]),
+    (["1"], [1, 0, 1]),
+    (["1"], [0, 2, 0]),
+    (["1/2", "1"], [0, 0]),
+    (["1/2", "1"], [1, 0]),
+    (["1/2", "1"], [1, 2]),
+  )
+  kinds = ["0", "1/2", "1"].flat_map(
+    stop => ["1/2", "1"].flat_map(restart => speeds.map(speed => station(stop, restart, speed)))
+  )
   for code in 0..kinds.size.pow(spaces.size + 1) {
     stations = List.filled_by(spaces.size + 1, at => kinds[code / kinds.size.pow(at) % kinds.size])
-    expect not solve(stations, spaces).output().is_zero()
-  }
-}
-
-test "every kind of three-station line with speeds has one long run" {
-  set_time_limit(120s)
-  kinds = ["0", "1/2", "1"].flat_map(
-    stop => ["1/2", "1"].flat_map(
-      restart => ["1/2", "1"].map(speed => station(stop, restart, speed))
-    )
-  )
-  spaces: List<Size> = each([0, 0], [1, 0], [1, 2])
-  for code in 0..kinds.size.pow(3) {
-    stations = List.filled_by(3, at => kinds[code / kinds.size.pow(at) % kinds.size])
     expect not solve(stations, spaces).output().is_zero()
   }
 }
@@ -98,23 +97,6 @@ test "the plain model agrees on the example line, with one large area or several
   expect_plain_shares(samples.furniture_line()[..spaces.size + 1], spaces)
 }
 
-// These are exact, and the solver relies on neither.
-test "stops equal restarts, and a reversed line has the same output" (
-  drawn: DrawnLine,
-  drawn_spaces: [SmallArea; 3],
-) {
-  set_time_limit(120s)
-  stations = drawn.stations()
-  spaces = drawn_spaces[..stations.size - 1].map(space => Size(space))
-  solved = solve(stations, spaces)
-  for at, bench in stations {
-    stops = solved.share(at, :working).times(bench.stop)
-    expect stops.compare(solved.share(at, :broken).times(bench.restart)) == 0
-  }
-
-  expect solve(stations.reversed(), spaces.reversed()).output().compare(solved.output()) == 0
-}
-
 // A slow station has three conditions to be in, so these lines get less room.
 type TightAreas = [SmallArea; 3] where it[0] + it[1] + it[2] <= 2
 
@@ -139,12 +121,8 @@ test "the plain model agrees on the example line with finer speeds and more room
   expect_plain_shares(stations, spaces)
 }
 
-test "a speed times its working share is the output, and a reversed line has the same" (
-  drawn: SlowLine,
-  areas: TightAreas,
-) {
-  set_time_limit(120s)
-  stations = drawn.stations()
+// These are exact, and the solver relies on none of them.
+fn expect_balance(stations: [Station], areas: [SmallArea; 3]) {
   spaces = areas[..stations.size - 1].map(space => Size(space))
   solved = solve(stations, spaces)
   for at, bench in stations {
@@ -154,4 +132,15 @@ test "a speed times its working share is the output, and a reversed line has the
   }
 
   expect solve(stations.reversed(), spaces.reversed()).output().compare(solved.output()) == 0
+}
+
+test "speed times work is the output, stops equal restarts, and a reversed line does the same" (
+  drawn: SlowLine,
+  areas: [SmallArea; 3],
+  tight_areas: TightAreas,
+) {
+  set_time_limit(120s)
+  at_full_speed = drawn.line.stations()
+  expect_balance(at_full_speed, areas)
+  expect_balance(drawn.stations(), tight_areas)
 }

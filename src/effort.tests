@@ -1,72 +1,105 @@
 import random
 import ./samples { furniture_line, number, station }
 
-fn is_warned(station_count: Size, digits: Size, room: Size) -> Bool {
-  chance = "0.{"3".repeat(digits)}"
-  may_be_slow(List.filled(station_count, station(chance, chance)), room, number("10%"))
+// The lines that were timed. A run says how many digits their long numbers have.
+type TimedLine =
+  | all_threes(station_count: Size)  // every chance is 0.333…
+  | all_random(station_count: Size)  // every chance has random digits
+  | one_random                       // three stations, and the sander's stop has random digits
+  | one_thirtieth                    // the same, but the sander's stop is 0.0333…
+  | chairs                           // README.md's example, which has no long numbers
+
+type TimedSpeeds =
+  | unread                  // the run has no --speeds
+  | long(slow_count: Size)  // the first stations' speeds are 0.333…, and the others' are 1
+  | given(List<Text>)
+
+// Its cuts are 10%.
+data Run { line: TimedLine, digits: Size, room: Size, speeds: TimedSpeeds }
+
+fn Run.new(line: TimedLine, digits: Size, room: Size, take speeds: TimedSpeeds = :unread) -> Run {
+  Run { line, digits, room, speeds }
 }
 
-// Each case has the number of stations, the digits in each chance and the room.
-test "runs that were timed at over ten seconds are warned of" {
-  (station_count, digits, room) =
-    each((4, 4, 9), (4, 15, 7), (4, 100, 4), (4, 1000, 1), (4, 4999, 0), (3, 100, 8), (3, 4999, 0))
-  expect is_warned(station_count, digits, room)
-}
+// These took over ten seconds. Those with random digits are along the edge of the estimate.
+const slow_runs: List<Run> = [
+  Run(:all_threes(4), digits: 4, room: 9),
+  Run(:all_threes(4), digits: 15, room: 7),
+  Run(:all_threes(4), digits: 100, room: 4),
+  Run(:all_threes(4), digits: 1000, room: 1),
+  Run(:all_threes(4), digits: 4999, room: 0),
+  Run(:all_threes(3), digits: 100, room: 8),
+  Run(:all_threes(3), digits: 4999, room: 0),
+  Run(:all_random(4), digits: 2500, room: 0),
+  Run(:all_random(4), digits: 2000, room: 0),
+  Run(:all_random(4), digits: 940, room: 1),
+  Run(:all_random(4), digits: 500, room: 2),
+  Run(:all_random(4), digits: 250, room: 3),
+  Run(:all_random(3), digits: 2500, room: 1),
+  Run(:all_random(3), digits: 250, room: 6),
+  Run(:all_random(3), digits: 8, room: 18),
+  Run(:one_random, digits: 1000, room: 6),
+  Run(:one_random, digits: 100, room: 14),
+  Run(:one_random, digits: 48, room: 15),
+  Run(:one_random, digits: 37, room: 16),
+  Run(:one_random, digits: 26, room: 17),
+  Run(:one_random, digits: 24, room: 18),
+  Run(:one_random, digits: 18, room: 19),
+  Run(:one_random, digits: 14, room: 20),
+  Run(:one_random, digits: 11, room: 21),
+  Run(:one_thirtieth, digits: 16, room: 19),
+  Run(:all_threes(4), digits: 2000, room: 0, speeds: :long(0)),
+  Run(:all_threes(4), digits: 1000, room: 0, speeds: :long(1)),
+  Run(:all_threes(4), digits: 2, room: 8, speeds: :long(2)),
+  Run(:all_threes(4), digits: 250, room: 0, speeds: :long(3)),
+  Run(:all_threes(4), digits: 2, room: 5, speeds: :long(4)),
+  Run(:all_threes(3), digits: 4999, room: 0, speeds: :long(0)),
+  Run(:all_threes(3), digits: 15, room: 12, speeds: :long(1)),
+  Run(:all_threes(3), digits: 15, room: 10, speeds: :long(2)),
+  Run(:all_threes(3), digits: 100, room: 3, speeds: :long(3)),
+  Run(:all_threes(3), digits: 1000, room: 0, speeds: :long(3)),
+  Run(:one_random, digits: 66, room: 13, speeds: :given(["1", "1", "1"])),
+  Run(:one_random, digits: 1770, room: 3, speeds: :given(["1", "0.8", "1"])),
+  Run(:one_random, digits: 260, room: 8, speeds: :given(["1", "0.8", "1"])),
+  Run(:one_random, digits: 45, room: 13, speeds: :given(["1", "0.8", "1"])),
+  Run(:one_random, digits: 66, room: 8, speeds: :given(["0.9", "0.8", "0.7"])),
+]
 
-test "runs that were timed at under five seconds aren't" {
-  (station_count, digits, room) =
-    each((4, 2, 9), (4, 15, 5), (4, 100, 3), (4, 1000, 0), (3, 2, 20), (3, 15, 12), (3, 100, 6))
-  expect not is_warned(station_count, digits, room)
-}
+// These took under five seconds.
+const quick_runs: List<Run> = [
+  Run(:chairs, digits: 2, room: 9),
+  Run(:all_threes(4), digits: 2, room: 9),
+  Run(:all_threes(4), digits: 15, room: 5),
+  Run(:all_threes(4), digits: 100, room: 3),
+  Run(:all_threes(4), digits: 1000, room: 0),
+  Run(:all_threes(3), digits: 2, room: 20),
+  Run(:all_threes(3), digits: 15, room: 12),
+  Run(:all_threes(3), digits: 100, room: 6),
+  Run(:all_random(4), digits: 1000, room: 0),
+  Run(:all_random(4), digits: 500, room: 1),
+  Run(:all_random(4), digits: 6, room: 7),
+  Run(:all_random(3), digits: 2395, room: 0),
+  Run(:all_random(3), digits: 1161, room: 1),
+  Run(:all_random(3), digits: 367, room: 3),
+  Run(:all_random(3), digits: 8, room: 14),
+  Run(:one_random, digits: 4999, room: 1),
+  Run(:one_random, digits: 2190, room: 3),
+  Run(:one_random, digits: 100, room: 10),
+  Run(:one_random, digits: 15, room: 15),
+  Run(:all_threes(4), digits: 15, room: 5, speeds: :long(0)),
+  Run(:all_threes(4), digits: 2, room: 7, speeds: :long(1)),
+  Run(:all_threes(4), digits: 2, room: 6, speeds: :long(2)),
+  Run(:all_threes(4), digits: 100, room: 0, speeds: :long(3)),
+  Run(:all_threes(4), digits: 2, room: 3, speeds: :long(4)),
+  Run(:all_threes(3), digits: 15, room: 10, speeds: :long(0)),
+  Run(:all_threes(3), digits: 2, room: 16, speeds: :long(1)),
+  Run(:all_threes(3), digits: 100, room: 3, speeds: :long(2)),
+  Run(:all_threes(3), digits: 2, room: 10, speeds: :long(3)),
+]
 
-test "the largest room and the longest chances don't overflow the estimate" {
-  expect is_warned(each(3, 4), 4999, each(9, 21, 1 << 56))
-}
+const most_digits = 4999  // With the 0 before its point, that's as long as a number can be.
 
-fn is_warned_with_speeds(station_count: Size, slow_count: Size, digits: Size, room: Size) -> Bool {
-  chance = "0.{"3".repeat(digits)}"
-  stations = List.filled_by(
-    station_count,
-    at => station(chance, chance, if at < slow_count { chance } else { "1" }),
-  )
-  may_be_slow_with_speeds(stations, room, number("10%"), number("10%"))
-}
-
-// Each case has the number of stations, how many are slow, the digits in each number and the room.
-test "runs with speeds that were timed at over ten seconds are warned of" {
-  (station_count, slow_count, digits, room) = each(
-    (4, 0, 2000, 0),
-    (4, 1, 1000, 0),
-    (4, 2, 2, 8),
-    (4, 3, 250, 0),
-    (4, 4, 2, 5),
-    (3, 0, 4999, 0),
-    (3, 1, 15, 12),
-    (3, 2, 15, 10),
-    (3, 3, 100, 3),
-    (3, 3, 1000, 0),
-  )
-  expect is_warned_with_speeds(station_count, slow_count, digits, room)
-}
-
-test "runs with speeds that were timed at under three seconds aren't" {
-  (station_count, slow_count, digits, room) = each(
-    (4, 0, 15, 5),
-    (4, 1, 2, 7),
-    (4, 2, 2, 6),
-    (4, 3, 100, 0),
-    (4, 4, 2, 3),
-    (3, 0, 15, 10),
-    (3, 1, 2, 16),
-    (3, 2, 100, 3),
-    (3, 3, 2, 10),
-  )
-  expect not is_warned_with_speeds(station_count, slow_count, digits, room)
-}
-
-test "the largest room and the longest speeds don't overflow the estimate" {
-  expect is_warned_with_speeds(each(3, 4), each(0, 4), 4999, each(9, 21, 1 << 56))
-}
+fn threes(digits: Size) -> Text { "0.{"3".repeat(digits)}" }
 
 // It ends in 7, so that it can't be reduced.
 fn random_chance(digits: Size, seed: Int) -> Text {
@@ -75,80 +108,55 @@ fn random_chance(digits: Size, seed: Int) -> Text {
   "{chance}7"
 }
 
-fn random_line(station_count: Size, digits: Size) -> List<Station> {
-  List.filled_by(
-    station_count,
-    at => station(random_chance(digits, 2 * at), random_chance(digits, 2 * at + 1)),
-  )
-}
-
 fn line_with_sander(stop: Str) -> List<Station> {
   [station("0.02", "0.25"), station(stop, "0.2"), station("0.03", "0.3")]
 }
 
-test "very long chances with no room, and one long chance with much room, are warned of" {
-  expect may_be_slow(random_line(4, 2500), 0, number("10%"))
-  expect may_be_slow(line_with_sander("0.0333333333333333"), 19, number("10%"))
-  expect not may_be_slow(furniture_line(), 9, number("10%"))
-}
-
-// These were timed with random digits, along the edge of the estimate. Each case has the number of
-// stations, the digits in each chance and the room, or else the digits in the sander's stop and
-// the room.
-test "any run that's as large as one that took over ten seconds is warned of" (
-  more_digits: u8,
-  more_room: u8,
-) {
-  (stations, room) = if each(true, false) {
-    (count, digits, timed_room) = each(
-      (4, 2000, 0),
-      (4, 940, 1),
-      (4, 500, 2),
-      (4, 250, 3),
-      (3, 2500, 1),
-      (3, 250, 6),
-      (3, 8, 18),
+fn Run.stations(self) -> List<Station> {
+  var stations = match @line {
+    :all_threes(count) => List.filled(count, station(threes(@digits), threes(@digits)))
+    :all_random(count) => List.filled_by(
+      count,
+      at => station(random_chance(@digits, 2 * at), random_chance(@digits, 2 * at + 1)),
     )
-    (random_line(count, digits + Int(more_digits)), timed_room)
-  } else {
-    (digits, timed_room) = each(
-      (1000, 6),
-      (100, 14),
-      (48, 15),
-      (37, 16),
-      (26, 17),
-      (24, 18),
-      (18, 19),
-      (14, 20),
-      (11, 21),
-    )
-    (line_with_sander(random_chance(digits + Int(more_digits), 0)), timed_room)
+    :one_random => line_with_sander(random_chance(@digits, 0))
+    :one_thirtieth => line_with_sander("0.0{"3".repeat(@digits - 1)}")
+    :chairs => furniture_line()
   }
 
-  expect may_be_slow(stations, room + Int(more_room), number("10%"))
+  speeds: List<Text> = match @speeds {
+    :unread => []
+    :long(slow_count) => List.filled(slow_count, threes(@digits))
+    :given(written) => written
+  }
+
+  for at, speed in speeds { stations[at].speed = number(speed) }
+  stations
 }
 
-test "runs with random digits that took under three seconds aren't" {
-  (count, digits, room) =
-    each((4, 1000, 0), (4, 500, 1), (4, 6, 7), (3, 2395, 0), (3, 1161, 1), (3, 367, 3), (3, 8, 14))
-  expect not may_be_slow(random_line(count, digits), room, number("10%"))
+fn Run.is_warned_of(self) -> Bool {
+  cut = number("10%")
+  if @speeds is :unread { return may_be_slow(@stations(), @room, cut) }
+  may_be_slow_with_speeds(@stations(), @room, cut, cut)
 }
 
-test "nor are those with one long chance" {
-  (digits, room) = each((4999, 1), (2190, 3), (100, 10), (15, 15))
-  expect not may_be_slow(line_with_sander(random_chance(digits, 0)), room, number("10%"))
+test "runs that were timed at over ten seconds are warned of" {
+  expect each(slow_runs).is_warned_of()
 }
 
-// Each case has the speeds, the digits in the sander's stop and the room.
-test "runs with speeds and one long chance that took over ten seconds are warned of" {
-  (speeds, digits, room) = each(
-    (["1", "1", "1"], 66, 13),
-    (["1", "0.8", "1"], 1770, 3),
-    (["1", "0.8", "1"], 260, 8),
-    (["1", "0.8", "1"], 45, 13),
-    (["0.9", "0.8", "0.7"], 66, 8),
-  )
-  var stations = line_with_sander(random_chance(digits, 0))
-  for at, edit bench in stations { bench.speed = number(speeds[at]) }
-  expect may_be_slow_with_speeds(stations, room, number("10%"), number("10%"))
+test "so is any run that's larger than one of those" (more_digits: u8, more_room: u8) {
+  set_time_limit(120s)
+  run = each(slow_runs)
+  digits = min(run.digits + Int(more_digits), most_digits)
+  expect Run { ..run, digits, room: run.room + Int(more_room) }.is_warned_of()
+}
+
+test "runs that were timed at under five seconds aren't" {
+  expect not each(quick_runs).is_warned_of()
+}
+
+test "the largest room and the longest numbers don't overflow the estimate" {
+  count = each(3, 4)
+  speeds: TimedSpeeds = each(:unread, :long(0), :long(count))
+  expect Run(:all_threes(count), most_digits, room: each(9, 21, 1 << 56), speeds).is_warned_of()
 }

@@ -136,8 +136,7 @@ fn Run.stations(self) -> List<Station> {
 
 fn Run.is_warned_of(self) -> Bool {
   cut = number("10%")
-  if @speeds is :unread { return may_be_slow(@stations(), @room, cut) }
-  may_be_slow_with_speeds(@stations(), @room, cut, cut)
+  may_be_slow(@stations(), @room, cut, if @speeds is :unread { none } else { cut })
 }
 
 test "runs that were timed at over ten seconds are warned of" {

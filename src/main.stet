@@ -87,13 +87,12 @@ fn main() -> u8 {
   }
 
   most_spaces = max(options.room, spaces_today)
-  may_be_slow = if options.speeds {
-    effort.may_be_slow_with_speeds(stations, most_spaces, repair_cut, speed_cut)
-  } else {
-    effort.may_be_slow(stations, most_spaces, repair_cut)
-  }
-
-  if may_be_slow {
+  if effort.may_be_slow(
+    stations,
+    most_spaces,
+    repair_cut,
+    if options.speeds { speed_cut } else { none },
+  ) {
     Log.line(
       "carts: this may take a long time to solve exactly; less room or fewer digits is quicker"
     )

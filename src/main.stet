@@ -7,6 +7,7 @@ import error
 import io
 import system
 import ./bottleneck
+import ./chance { parse_chance }
 import ./effort
 import ./improvement
 import ./line { Chance }
@@ -34,7 +35,7 @@ Options is cli.Cli {
 }
 
 fn read_cut(option: LogLine, text: Str) -> Chance {
-  station_file.parse_chance(text)
+  parse_chance(text)
     else fail cli.invalid("carts", "{option} must be from 0 to 1, such as 0.1, 10% or 1/10")
 }
 

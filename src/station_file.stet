@@ -1,9 +1,10 @@
 // Reads the planner's stations from CSV, with commas or semicolons between its cells.
 import csv
 import unicode
+import ./chance { parse_chance }
 import ./fraction { Fraction }
 import ./line { Chance, Station }
-import ./notation
+import ./station_name
 
 // Where each cell that's read is in a row. `speed` is none if speeds weren't asked for.
 data Columns { name: Size, stop: Size, restart: Size, speed: Size? }
@@ -70,9 +71,11 @@ pub fn parse(text: Str, reads_speeds: Bool = false) -> Sheet {
     }
 
     station = columns.station_in(cells) catch mistake { fail Problem.bad_row(reader.line, mistake) }
-    if not names.add(name_key(station.name)) { fail Problem.bad_row(reader.line, :repeated_name) }
+    if not names.add(station_name.for_comparing(station.name)) {
+      fail Problem.bad_row(reader.line, :repeated_name)
+    }
 
-    if cells.any(cell => cell.has(separator) and cell.chars.any(is_line_break)) {
+    if cells.any(cell => cell.has(separator) and cell.chars.any(station_name.is_line_break)) {
       notes.push(Note { line_number: reader.line, doubt: :joined_lines })
     }
 
@@ -85,11 +88,6 @@ pub fn parse(text: Str, reads_speeds: Bool = false) -> Sheet {
 
   if stations.size is not 3..=4 { fail Problem.wrong_count(stations.size) }
   Sheet { stations, notes }
-}
-
-// These are the characters that Unicode says always end a line.
-fn is_line_break(char: Char) -> Bool {
-  char is '\n' | '\u{b}' | '\u{c}' | '\r' | '\u{85}' | '\u{2028}' | '\u{2029}'
 }
 
 pub fn has_speed_column(text: Str) -> Bool { has_column(text, separator_of(text), "speed") }
@@ -121,34 +119,13 @@ fn find_column(headings: [Text], name: Str) -> Size {
 }
 
 fn Columns.station_in(self, cells: [Text]) -> Station {
-  name = on_one_line(unicode.trim(cells[@name]))
-  if name_key(name).is_empty() { fail Mistake.no_name }
+  name = station_name.on_one_line(unicode.trim(cells[@name]))
+  if station_name.for_comparing(name).is_empty() { fail Mistake.no_name }
   stop = parse_chance(cells[@stop]) else fail Mistake.bad_stop
   restart = parse_chance(cells[@restart]) else fail Mistake.bad_restart
   if restart.is_zero() { fail Mistake.never_restarts }
   speed: Chance = if @speed is some(at) { parse_speed(cells[at]) } else { Fraction(1, 1) }
   Station { name, stop, restart, speed }
-}
-
-// Names are compared by their visible words. The invisible characters go first, since one may be
-// inside a run of white space, or between a letter and its accent.
-fn name_key(name: Str) -> Text {
-  visible = unicode.split_where(name, char => unicode.is_default_ignorable(char)).join("")
-  unicode.name_key(unicode.words(visible).join(" "))
-}
-
-// Each run of white space that has a line break or a tab becomes one space. Other runs are kept.
-fn on_one_line(name: Str) -> Text {
-  var rest = name, shown = ""
-  while not rest.is_empty() {
-    (word, after_word) = unicode.split_prefix_where(rest, char => not char.is_space())
-    (gap, after_gap) = unicode.split_prefix_where(after_word, char => char.is_space())
-    shown.add(word)
-    shown.add(if gap.has('\t') or gap.chars.any(is_line_break) { " " } else { gap })
-    rest = after_gap
-  }
-
-  shown
 }
 
 // Whether the row is also a station, but with other numbers, if the comma after one of its numbers
@@ -176,13 +153,4 @@ fn parse_speed(text: Str) -> Chance {
   speed = parse_chance(text) else fail Mistake.bad_speed
   if speed.is_zero() { fail Mistake.bad_speed }
   speed
-}
-
-pub fn parse_chance(text: Str) -> Chance? {
-  // Just the numbers from 0 to 1 are read, each as exactly its value.
-  spec written = notation.number(unicode.trim(text).bytes)
-  claim (result is not none) == (written is some(number) and number.above <= number.below)
-  claim if result is not none { fraction.is_read_as(written, result) }
-
-  Chance.of(try fraction.parse(unicode.trim(text)))
 }

@@ -60,7 +60,7 @@ fn main() -> u8 {
   today = read_today(options.today) catch e { return cli.report(e) }
 
   sheet = read_text(options.file) catch e { return complain(1, "{e}") }
-  Sheet { stations, notes } = station_file.parse(sheet, options.speeds) catch e {
+  Sheet { stations, notes, has_speed_column } = station_file.parse(sheet, options.speeds) catch e {
     return complain(1, "{e}")
   }
 
@@ -76,7 +76,7 @@ fn main() -> u8 {
     )
   }
 
-  if not options.speeds and station_file.has_speed_column(sheet) {
+  if not options.speeds and has_speed_column {
     Log.line("carts: the speed column is ignored; --speeds would use it")
   }
 

@@ -2,18 +2,12 @@
 import csv
 import unicode
 import ./chance { parse_chance }
+import ./first_row { Columns }
 import ./fraction { Fraction }
 import ./line { Chance, Station }
 import ./station_name
 
-// Where each cell that's read is in a row. `speed` is none if speeds weren't asked for.
-data Columns { name: Size, stop: Size, restart: Size, speed: Size? }
-
-pub type Problem =
-  | missing_column(Text)
-  | repeated_column(Text)
-  | wrong_count(Size)
-  | bad_row(line_number: Size, Mistake)
+pub type Problem = wrong_count(Size) | bad_row(line_number: Size, Mistake)
 
 pub table Mistake | message: Str {
   no_name         | "the station has no name"
@@ -27,8 +21,6 @@ pub table Mistake | message: Str {
 pub Problem is Shown {
   fn text(self) -> Text {
     match self {
-      :missing_column(name) => "the first row has no column named {name}"
-      :repeated_column(name) => "the first row has more than one column named {name}"
       :wrong_count(count) => "expected 3 or 4 stations, but found {count}"
       :bad_row(line_number, mistake) => "line {line_number}: {mistake.message}"
     }
@@ -43,24 +35,23 @@ pub table Doubt | message: LogLine {
 
 pub data Note { line_number: Size, doubt: Doubt }
 
-pub data Sheet { stations: List<Station>, notes: List<Note> }
+pub data Sheet {
+  stations: List<Station>,
+  notes: List<Note>,
+  has_speed_column: Bool,  // whether or not it was read
+}
 
 // Without `reads_speeds`, every station does one cart a period.
 pub fn parse(text: Str, reads_speeds: Bool = false) -> Sheet {
   claim if succeeds { 3 <= result.stations.size <= 4 }
 
-  separator = separator_of(text)
+  separator = first_row.separator_of(text)
 
   // csv.named_reader would refuse a repeated heading, even among the columns that are ignored.
   var reader = csv.reader(text, separator)
   if not reader.next() { fail Problem.wrong_count(0) }
   headings = reader.row
-  columns = Columns {
-    name: find_column(headings, "station"),
-    stop: find_column(headings, "stop"),
-    restart: find_column(headings, "restart"),
-    speed: if reads_speeds { find_column(headings, "speed") } else { none },
-  }
+  columns = first_row.find_columns(headings, reads_speeds)
 
   var stations = List<Station>(), names = Set<Text>(), notes = List<Note>()
   while reader.next() {
@@ -70,7 +61,10 @@ pub fn parse(text: Str, reads_speeds: Bool = false) -> Sheet {
       fail csv.ParseError { line: reader.line, kind: :wrong_cell_count }
     }
 
-    station = columns.station_in(cells) catch mistake { fail Problem.bad_row(reader.line, mistake) }
+    station = station_in(cells, columns) catch mistake {
+      fail Problem.bad_row(reader.line, mistake)
+    }
+
     if not names.add(station_name.for_comparing(station.name)) {
       fail Problem.bad_row(reader.line, :repeated_name)
     }
@@ -79,7 +73,7 @@ pub fn parse(text: Str, reads_speeds: Bool = false) -> Sheet {
       notes.push(Note { line_number: reader.line, doubt: :joined_lines })
     }
 
-    if separator == ',' and columns.may_have_split_number(cells, station) {
+    if separator == ',' and may_have_split_number(cells, columns, station) {
       notes.push(Note { line_number: reader.line, doubt: :split_number })
     }
 
@@ -87,54 +81,29 @@ pub fn parse(text: Str, reads_speeds: Bool = false) -> Sheet {
   }
 
   if stations.size is not 3..=4 { fail Problem.wrong_count(stations.size) }
-  Sheet { stations, notes }
+  Sheet { stations, notes, has_speed_column: first_row.has_column(headings, "speed") }
 }
 
-pub fn has_speed_column(text: Str) -> Bool { has_column(text, separator_of(text), "speed") }
-
-// A file that has no station column either way is read with commas, to say what's wrong with it.
-fn separator_of(text: Str) -> csv.Separator {
-  if not has_column(text, ',', "station") and has_column(text, ';', "station") { ';' } else { ',' }
-}
-
-fn has_column(text: Str, separator: csv.Separator, name: Str) -> Bool {
-  var reader = csv.reader(text, separator)
-
-  // With the wrong separator, a quoted heading can make the row unreadable.
-  has_row = reader.next() catch csv.ParseError(_) { false }
-  has_row and reader.row.any(heading => column_name(heading) == name)
-}
-
-fn column_name(heading: Str) -> Text { unicode.trim(heading).lower_ascii() }
-
-fn find_column(headings: [Text], name: Str) -> Size {
-  // A heading with only ASCII spaces around it comes first. A sheet may have another column whose
-  // heading differs only by a no-break space, and the planner couldn't see why that's a repeat.
-  plain_names = headings.map(heading => heading.trim().lower_ascii())
-  names = if plain_names.has(name) { plain_names } else { headings.map(column_name) }
-
-  at = names.find(name) else fail Problem.missing_column(name)
-  if names[at + 1..].has(name) { fail Problem.repeated_column(name) }
-  at
-}
-
-fn Columns.station_in(self, cells: [Text]) -> Station {
-  name = station_name.on_one_line(unicode.trim(cells[@name]))
+fn station_in(cells: [Text], columns: Columns) -> Station {
+  name = station_name.on_one_line(unicode.trim(cells[columns.name]))
   if station_name.for_comparing(name).is_empty() { fail Mistake.no_name }
-  stop = parse_chance(cells[@stop]) else fail Mistake.bad_stop
-  restart = parse_chance(cells[@restart]) else fail Mistake.bad_restart
+  stop = parse_chance(cells[columns.stop]) else fail Mistake.bad_stop
+  restart = parse_chance(cells[columns.restart]) else fail Mistake.bad_restart
   if restart.is_zero() { fail Mistake.never_restarts }
-  speed: Chance = if @speed is some(at) { parse_speed(cells[at]) } else { Fraction(1, 1) }
+  speed: Chance = if columns.speed is some(at) { parse_speed(cells[at]) } else { Fraction(1, 1) }
   Station { name, stop, restart, speed }
 }
 
 // Whether the row is also a station, but with other numbers, if the comma after one of its numbers
 // is taken for a decimal comma.
-fn Columns.may_have_split_number(self, cells: [Text], as_read: Station) -> Bool {
+fn may_have_split_number(cells: [Text], columns: Columns, as_read: Station) -> Bool {
   for at in 0..cells.size - 1 {
-    if at != @stop and at != @restart and @speed != at { continue }
+    if at != columns.stop and at != columns.restart and columns.speed != at { continue }
     joined: List<Text> = ["{cells[at]},{cells[at + 1]}"]
-    other = @station_in(cells[..at] + joined + cells[at + 2..] + [""]) catch Mistake(_) { continue }
+    other = station_in(cells[..at] + joined + cells[at + 2..] + [""], columns) catch Mistake(_) {
+      continue
+    }
+
     if other.stop.compare(as_read.stop) != 0
         or other.restart.compare(as_read.restart) != 0
         or other.speed.compare(as_read.speed) != 0 {

@@ -1,4 +1,5 @@
 import random
+import ./first_row { ColumnProblem }
 
 const first_two = "station,stop,restart\nCutting,2%,1/4\nSanding,0.05,0.2\n"
 
@@ -184,25 +185,25 @@ test "speeds are read like chances, from wherever their column is" (
   text = sheet(needed_columns() + [column], others, each(',', ';'), seed)
   expect speeds_in(text) == "2/3 3/4 1"
   expect described(parse(text, reads_speeds: true)) == "A 1/50 1/4; B 1/20 1/5; C 0 1"
-  expect has_speed_column(text)
+  expect parse(text, reads_speeds: each(false, true)).has_speed_column
 }
 
 test "unless speeds are asked for, their columns are ignored and every speed is 1" {
   text = "station,stop,restart,speed,speed\nA,0,1,quick,0\nB,0,1,1/2,1/2\nC,0,1,,2"
   expect speeds_in(text, reads_speeds: false) == "1 1 1"
-  expect has_speed_column(text)
+  expect parse(text).has_speed_column
 }
 
 test "only a heading makes a speed column" {
-  expect not has_speed_column(
-    each("station,stop,restart,speeds", "station,a;speed", "station\nspeed")
-  )
+  heading = each("speeds", "a;speed", "note")
+  text = "station,stop,restart,{heading}\nspeed,0,1,speed\nB,0,1,\nC,0,1,"
+  expect not parse(text).has_speed_column
 }
 
 test "the speed column is needed once, and a plain heading wins" {
   rows = "\nA,0,1,1/2,1/3\nB,0,1,1,1\nC,0,1,1,1"
-  expect speeds_in("station,stop,restart,a,b{rows}") fails Problem.missing_column("speed")
-  expect speeds_in("station,stop,restart,speed,Speed{rows}") fails Problem.repeated_column("speed")
+  expect speeds_in("station,stop,restart,a,b{rows}") fails ColumnProblem.missing("speed")
+  expect speeds_in("station,stop,restart,speed,Speed{rows}") fails ColumnProblem.repeated("speed")
   expect speeds_in("station,stop,restart,speed\u{a0},speed{rows}") == "1/3 1 1"
 }
 

@@ -80,14 +80,14 @@ fn main() -> u8 {
     Log.line("carts: the speed column is ignored; --speeds would use it")
   }
 
-  spaces_today = today?.sum() else 0
-  if spaces_today > options.room {
+  var most_spaces: Int = options.room
+  if today is some(spaces) and not placement.fits_room(spaces, options.room) {
+    most_spaces = spaces.sum()
     Log.line(
-      "carts: today's placement can't be kept in this room; --room {spaces_today} would hold it"
+      "carts: today's placement can't be kept in this room; --room {most_spaces} would hold it"
     )
   }
 
-  most_spaces = max(options.room, spaces_today)
   if effort.may_be_slow(
     stations,
     most_spaces,

@@ -17,6 +17,8 @@ pub fn Survey.keeps_today(self) -> Bool {
   @today is some(current) and current.spaces == @recommended.spaces
 }
 
+pub fn fits_room(spaces: [Size], room: Size) -> Bool { spaces.sum() <= room }
+
 // Reads a placement that's written as the report writes it, such as 2+3+1.
 pub fn parse(text: Str) -> List<Size>? {
   var spaces = List<Size>()
@@ -144,7 +146,7 @@ pub fn survey(stations: [Station], room: Size, today: List<Size>? = none) -> Sur
   var found = Survey { whole_room, best_by_total, recommended: winner, today: none }
   if today is some(spaces) {
     current = performance.solve(stations, spaces)
-    if spaces.sum() <= room and current.output().compare(winner.output()) >= 0 {
+    if fits_room(spaces, room) and current.output().compare(winner.output()) >= 0 {
       // It's as good as the winner, so it's as good as everything that the winner beats.
       prove every other: Fraction {
         if other.is_at_most(winner.output()) { other.is_at_most(current.output()) }

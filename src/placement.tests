@@ -7,6 +7,8 @@ expect placements(3, 6).size == 28
 expect parse("2+30+0") == [2, 30, 0]
 expect parse("007+{"0".repeat(40)}") == [7, 0]
 
+expect fits_room([2, 3, 1], 6) and not fits_room([2, 3, 1], 5)
+
 test "a placement is only digits, joined by single plus signs" {
   expect parse(each("", "+", "+2+2", "2+2+", "2++2", "2+-2", "2,2", "2+two")) is none
   expect parse(each(" 2+2", "2 +2", "2+ 2", "2+2\n", "2+2\u{a0}")) is none

@@ -63,10 +63,9 @@ fn Findings.move_from(self, today: Performance) -> Text {
   var text = "Today's placement: {label(today)}, {output} carts a period\n"
   text.add("Gain from moving: {gain}\n")
 
-  total = today.spaces.sum()
-  if total > @room {
-    // spaces_in_words would write 1,200, which reads as a decimal beside the room's plain digits.
-    spaces = if total == 1 { "1 space" } else { "{total} spaces" }
+  if not placement.fits_room(today.spaces, @room) {
+    // 1,200 would read as a decimal beside the room's plain digits.
+    spaces = spaces_in_words(today.spaces.sum(), marks_thousands: false)
     text.add("Today's placement can't be kept: it has {spaces}, and the room holds {@room}\n")
   }
 
@@ -194,4 +193,7 @@ fn change(before: Fraction, after: Fraction) -> Text {
 
 fn label(option: Performance) -> Text { option.spaces.map(count => "{count}").join("+") }
 
-fn spaces_in_words(count: Int) -> Text { count.with_noun("space", "spaces") }
+fn spaces_in_words(count: Int, marks_thousands: Bool = true) -> Text {
+  digits = if marks_thousands { count.with_commas() } else { "{count}" }
+  if count == 1 { "1 space" } else { "{digits} spaces" }
+}

@@ -25,6 +25,14 @@ test "a change in output has its sign" {
   expect change(number("1/2"), number("1/2")) == "+0.000000"
 }
 
+test spaces_in_words {
+  0, true     => "0 spaces"
+  1, true     => "1 space"
+  1, false    => "1 space"
+  1200, true  => "1,200 spaces"
+  1200, false => "1200 spaces"
+}
+
 test "the gain from moving is worded as it really is, and says so just if today's doesn't fit" (
   drawn: DrawnLine,
   room: SmallRoom,

@@ -1,7 +1,9 @@
-// The command line and the exit codes. Each other subject has a file in end_to_end/, and those
-// files share the helpers here.
+// The command line, the exit codes and the order of the lines on standard error. Each other subject
+// has a file in end_to_end/, and those files share the helpers here.
 import server/scenarios { CommandResult, run_command, write_file }
-import ./end_to_end/messages { refusal }
+import ./end_to_end/messages {
+  ignored_speeds, long_wait_warning, refusal, split_number_note, too_little_room, wrong_today_count,
+}
 import ./end_to_end/sheets { chairs, lone_sander, slow_assembly, three_benches }
 
 // The machine starts with no files, so a command reads only what its own test gives it.
@@ -82,5 +84,30 @@ test "a --today that's malformed, or for another line, exits with 2" with scenar
     outcome = run_command("- --room 4 --today {today}", input: sheet)
     expect outcome.exit_code == 2 and outcome.stdout == ""
     expect outcome.stderr.contains("--today {problem}")
+  })
+}
+
+test "each cut is 10% unless it's given" with scenarios {
+  with_tool(() => {
+    given = run_command(
+      "- --room 0 --speeds --exact --repair-cut 10% --speed-cut 10%",
+      input: slow_assembly,
+    )
+    expect given.exit_code == 0
+    expect run_command("- --room 0 --speeds --exact", input: slow_assembly) == given
+
+    help = run_command("--help").stdout
+    expect help.contains("would save (10% by default)\n") and help.contains(", or else 10%\n")
+  })
+}
+
+// No station ever stops, which keeps this quick.
+test "notes come before warnings, and a wrong count in --today stops the warnings" with scenarios {
+  sheet = "station,stop,restart,speed\nA,0,1,1\nB,0%,1,1\nC,0%,1,1\n"
+  with_tool(() => {
+    expect run_command("- --room 1 --today 20+20", input: sheet).stderr
+      == split_number_note(2) + ignored_speeds + too_little_room(40) + long_wait_warning
+    expect run_command("- --room 1 --today 40", input: sheet).stderr
+      == split_number_note(2) + wrong_today_count(2)
   })
 }

@@ -15,15 +15,14 @@ pub data Findings {
   room: Size,
   survey: Survey,
   repairs: Advice,
-
-  // These are only reported if the planner gave speeds.
-  quicker_work: Advice? = none,
-  bottleneck: Bottleneck? = none,
+  speeds: SpeedFindings? = none,  // only if the planner gave speeds
 }
+
+pub data SpeedFindings { quicker_work: Advice, bottleneck: Bottleneck }
 
 pub fn Findings.rounded(self) -> Text {
   var sections: List<Text> = [@recommendation(), @station_shares(), @trials(@repairs)]
-  if @quicker_work is some(advice) { sections.push(@trials(advice)) }
+  if @speeds is some(found) { sections.push(@trials(found.quicker_work)) }
   sections.append([@placements(), @smaller_rooms()])
   sections.join("\n")
 }
@@ -41,8 +40,8 @@ fn Findings.recommendation(self) -> Text {
 
   if @survey.today is some(today) { text.add(@move_from(today)) }
   text.add(@best_improvement(@repairs))
-  if @quicker_work is some(advice) { text.add(@best_improvement(advice)) }
-  if @bottleneck is some(lowest) {
+  if @speeds is some(SpeedFindings { quicker_work, bottleneck: lowest }) {
+    text.add(@best_improvement(quicker_work))
     output = lowest.output.decimal(output_places)
     text.add("Bottleneck: {@name(lowest.station)}, {output} carts a period on its own\n")
   }
@@ -158,15 +157,18 @@ pub fn Findings.exact(self) -> Text {
   best = @survey.recommended
   var text = "Exact fractions\nOutput = {best.output().exact()}\n"
   if @survey.today is some(today) { text.add("Today's output = {today.output().exact()}\n") }
-  if @bottleneck is some(lowest) { text.add("Bottleneck output = {lowest.output.exact()}\n") }
+  if @speeds is some(found) {
+    text.add("Bottleneck output = {found.bottleneck.output.exact()}\n")
+  }
+
   for at, trial in @repairs.trials {
     for activity in Activity.all {
       text.add("{@name(at)} {activity.name} = {best.share(at, activity).exact()}\n")
     }
 
     text.add("Output with {@name(at)} improved = {trial.output.exact()}\n")
-    if @quicker_work is some(advice) {
-      text.add("Output with {@name(at)} faster = {advice.trials[at].output.exact()}\n")
+    if @speeds is some(found) {
+      text.add("Output with {@name(at)} faster = {found.quicker_work.trials[at].output.exact()}\n")
     }
   }
 

@@ -13,6 +13,10 @@ pub fn split_number_note(line_number: Int) -> Text {
   "carts: line {line_number}: a number with a decimal comma has to be quoted, or it's two cells\n"
 }
 
+pub fn wrong_today_count(needed: Int) -> Text {
+  "carts: --today needs {needed} numbers, one for each waiting area (see --help)\n"
+}
+
 pub const ignored_speeds = "carts: the speed column is ignored; --speeds would use it\n"
 
 pub fn too_little_room(needed: Int) -> Text {

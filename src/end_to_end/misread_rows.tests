@@ -3,7 +3,7 @@ import csv
 import random
 import server/scenarios { CommandResult, run_command }
 import ../main { between, saved_report, with_tool }
-import ./messages { joined_lines_note, refusal, split_number_note }
+import ./messages { joined_lines_note, refusal, split_number_note, wrong_today_count }
 
 test "two ditto marks take in a station's row, and bring a note" with scenarios {
   sheet = """
@@ -88,12 +88,11 @@ test "a row is noted once, just if one of its cells has a line break and the sep
 test "a lost station's note comes before a complaint about --today, but not with a refusal"
     with scenarios {
   sheet = "station,stop,restart,notes\nCutting,2%,25%,\nSanding,5%,20%,\"\nAssembly,1%,50%,\"\n"
-  complaint = "carts: --today needs 2 numbers, one for each waiting area (see --help)\n"
   with_tool(() => {
     expect run_command("- --room 3", input: sheet)
       == refusal("expected 3 or 4 stations, but found 2")
     expect run_command("- --room 3 --today 1+1+1", input: "{sheet}Finishing,3%,30%,\n")
-      == CommandResult { exit_code: 2, stderr: joined_lines_note(3) + complaint }
+      == CommandResult { exit_code: 2, stderr: joined_lines_note(3) + wrong_today_count(2) }
   })
 }
 

@@ -1,10 +1,16 @@
 # Carts Between the Benches
 
-A command that solves a short furniture line's long-run output in exact fractions, when its stations stop at random. It tries every placement of the room for waiting carts, and reports the best one, the time that's lost to blocking and starving, and the repair improvement that's worth the most. If the stations work at different speeds, it also names the bottleneck and the station where quicker work is worth the most. Given today's placement, it says what moving the racks would gain.
+This command tells the planner of a short furniture line where to let work wait between the benches, so that the line makes as much as it can.
+
+The line has three or four *stations*, such as cutting, sanding and finishing. Work passes through them in order, on *carts* that each hold one batch. Now and then a station stops until it's repaired. The stations after it are soon *starved* of work, and those before it are *blocked*, with nowhere to put theirs. A *waiting area* between two stations puts that off, and each *space* in it holds one cart.
+
+The floor only has so many spaces, and their number is the *room*. A *placement* shares them out among the waiting areas, as in `2+3+1`. The command tries every placement, and recommends the one with the highest *output*, which is the carts that the line finishes in an average *period*. A period is the time that a station at full speed takes for one cart. The command also reports the time that each station loses, and which station's repairs are most worth speeding up.
+
+Its figures are exact long-run averages, and don't come from a simulation. It's proved that no placement that fits the room beats the recommended one, given each placement's solution, which is checked on every run. Reading the file's rows and writing the report are only tested. [The last section](#whats-proved-checked-and-tested) has the details.
 
 ## Running it
 
-List three or four stations in the order that work passes through them, with each one's chances of stopping and of restarting in a period. A chance is written as `0.05`, `5%` or `1/20`, and a restart chance has to be above 0. This is examples/chairs.csv:
+List the stations in a CSV file, in the order that work passes through them. `stop` is the chance that a station stops after a period of work, and `restart` is the chance that it's repaired after a period of being broken. So a `stop` of 2% is one stop in 50 periods of work, and a `restart` of 25% is a repair that takes four periods on average. A chance is written as `0.05`, `5%` or `1/20`, and a restart chance has to be above 0. This is examples/chairs.csv:
 
     station,stop,restart
     Cutting,2%,25%
@@ -12,7 +18,7 @@ List three or four stations in the order that work passes through them, with eac
     Assembly,1%,50%
     Finishing,3%,30%
 
-Build the command, and tell it how many carts can wait in all:
+From the top of this project, build the command, and tell it that there's room for six carts:
 
     stet build -o tmp/carts
     tmp/carts examples/chairs.csv --room 6
@@ -30,32 +36,25 @@ The report begins like this, with each waiting area's spaces in brackets:
     Assembly    74.56%   1.49%    5.62%   18.33%
     Finishing   74.56%   7.46%    0.00%   17.98%
 
-It goes on to compare each station's repair improvement, every placement of the room, and the best that less room can do. There a placement is written as `2+3+1`, and its time blocked or starved is the mean over the stations.
+So two spaces go after Cutting, three after Sanding and one after Assembly, and the line then finishes about 75 carts in 100 periods. Taking 10% off the time for a repair would add the most at Sanding.
+
+The report goes on to compare each station's repair improvement, every placement of the room, and the best that less room can do. A placement's time blocked or starved is the mean over the stations.
+
+These options can be added:
 
 - `--exact` also prints the outputs and shares as fractions, which can run to thousands of digits.
-- `--repair-cut 25%` sets how much of a station's average repair time an improvement would save. It's 10% otherwise. No repair takes less than one period.
+- `--repair-cut 25%` sets how much of a station's average repair time an improvement would save. This *cut* is written like a chance, and is 10% otherwise. No repair takes less than one period.
 - `--today 2+2+2` compares the best placement with the one that you have now, as below.
 - `--speeds` and `--speed-cut` are for slow stations, as below.
 - `-` in place of the file reads standard input.
 
-The file can be a spreadsheet's export in UTF-8, with commas or semicolons between its cells. The first row settles which, for the whole file: commas if they give a heading `station`, and otherwise semicolons. White space around a heading is ignored, no-break spaces included. Below the headings, a row whose cells are all empty or only white space is skipped.
+The file can be a spreadsheet's export, and [its fine points](#fine-points-of-the-file) are further down.
 
-Each station needs a name of its own. When names are compared, case is ignored, the invisible characters that Unicode calls default-ignorable are left out, and then each run of white space counts as one space, or as none at either end. A name that's then empty, or the same as an earlier one, is refused. Inside a name, each run of white space that holds a line break or a tab prints as one space.
-
-A chance, a speed or a cut may have a decimal comma, as in `0,05` or `2,5%`. In a file with commas between its cells, such a cell has to be quoted. **Neither mark ever separates thousands,** so `1.000` and `1,000` are both one. A number with two marks is refused, and so is a fraction with any, such as `1/1.000`. The report always has decimal points.
-
-A whole or decimal number may also have an exponent of one to three digits, before any `%`, as in `1E-05`, `2,5e-1` or `5E+00%`. Its value is exact. A longer exponent is refused, and so is one in a fraction.
-
-A file that's typed by hand can be valid and still not say what you meant. So once the stations are accepted, a row that looks misread gets a note on standard error, with the line where it begins. A note is a guess, and changes neither the report nor the exit code.
-
-- **Several lines were read as one cell.** All that's between two quote marks is one cell, so a lone `"` as a ditto mark in two rows loses a station. The note comes if a cell below the headings holds both a line break and the file's separator. So a real note of several lines brings it too, if it has that separator. It misses rows that a stray quote mark pulls into a heading.
-- **A number with a decimal comma has to be quoted.** Under `station,stop,restart,notes`, the row `Cutting,1,5%,25%` is a stop of 1, a restart of 5% and a note. In a file of commas, each chance or speed that's read is tried joined to the next cell, comma included, with the later cells moved left and the last one empty. The note comes if that gives a valid station with other numbers. So `A,0,1,1` brings it too, even if the last `1` really is a note, or a speed without `--speeds`. It misses a row that needs two joins to be valid, such as `Cutting,1,5%,2,5%` under two spare columns, and a comma in a name or another cell. A file of semicolons never gets it.
-
-It exits with 1 if the stations can't be read, 2 for a wrong command line, and 3 if the report can't be written. A closed pipe, as with `| head`, ends it quietly with 141.
+The command exits with 1 if the stations can't be read, 2 for a wrong command line, and 3 if the report can't be written. A closed pipe, as with `| head`, ends it quietly with 141.
 
 ## Is moving today's racks worth it?
 
-`--today` gives the spaces that each waiting area has now, in the line's order: whole numbers in digits, joined by `+`, with nothing else between or around them. Anything else exits with 2, and so do more or fewer numbers than the line has waiting areas. It works with every other option.
+If the line already has racks for waiting carts, the command can say what moving them would gain. `--today` gives the spaces that each waiting area has now, in the line's order: whole numbers in digits, joined by `+`, with nothing else between or around them. Anything else exits with 2, and so do more or fewer numbers than the line has waiting areas. It works with every other option.
 
 `tmp/carts examples/chairs.csv --room 6 --today 2+2+2` begins:
 
@@ -80,7 +79,7 @@ If the two tie exactly, the first of those lines is just `Gain from moving: none
 
 ## Slow stations
 
-Every station does one cart a period unless you give `--speeds`. The file then needs a column `speed`: the carts that the station does in an average period if nothing holds it up. It's written like a chance, above 0 and at most 1. Without `--speeds` that column is ignored, and a line on standard error says so. This is examples/slow_assembly.csv:
+Every station does one cart a period unless you give `--speeds`. The report then also names the station that limits the line, and the one where quicker work is worth the most. The file needs a column `speed`: the carts that the station does in an average period if nothing holds it up. It's written like a chance, above 0 and at most 1. Without `--speeds` that column is ignored, and a line on standard error says so. This is examples/slow_assembly.csv:
 
     station,stop,restart,speed
     Cutting,2%,25%,1
@@ -98,7 +97,7 @@ Every station does one cart a period unless you give `--speeds`. The file then n
 
 The bottleneck is the station whose output on its own, speed × restart / (restart + stop), is lowest. No amount of room lifts the line above that.
 
-The report also compares quicker work at each station, with the best placement kept. `--speed-cut 25%` sets how much of a station's average time for a cart that would save. It's 10% otherwise. No cart takes less than one period, so a station whose speed is 1 shows no gain.
+The report also compares quicker work at each station, with the best placement kept. `--speed-cut 25%` sets how much of a station's average time for a cart that would save. It's written like a chance, needs `--speeds`, and is 10% otherwise. No cart takes less than one period, so a station whose speed is 1 shows no gain.
 
 ### From minutes a cart
 
@@ -129,7 +128,30 @@ The room has no limit, but the time grows steeply with it, and with the digits i
 
 `--today` solves one more placement, which adds about a fifth to the time for 4+4+4 at room 12. One that's larger than the room can take most of the time: 6+6+6 takes about a minute and 190 MB by itself.
 
-With 15 digits in each number, as a spreadsheet may export them, a run takes about 25 times as long. If it may take more than about ten seconds, the command first says so on standard error. That's an estimate from the room and the digits, so it can warn of a run that turns out to be quick, and on a slower machine it can come late.
+With 15 digits in each number, as a spreadsheet may export them, a run takes about 25 times as long, and sometimes 50. If it may take more than about ten seconds, the command first says so on standard error. That's an estimate from the room and the digits, so it can warn of a run that turns out to be quick, and on a slower machine it can come late.
+
+## Fine points of the file
+
+### Separators and headings
+
+The file can be a spreadsheet's export in UTF-8, with commas or semicolons between its cells. The first row settles which, for the whole file: commas if they give a heading `station`, and otherwise semicolons. White space around a heading is ignored, no-break spaces included. Below the headings, a row whose cells are all empty or only white space is skipped.
+
+### Numbers
+
+A chance, a speed or a cut may have a decimal comma, as in `0,05` or `2,5%`. In a file with commas between its cells, such a cell has to be quoted. **Neither mark ever separates thousands,** so `1.000` and `1,000` are both one. A number with two marks is refused, and so is a fraction with any, such as `1/1.000`. The report always has decimal points.
+
+A whole or decimal number may also have an exponent of one to three digits, before any `%`, as in `1E-05`, `2,5e-1` or `5E+00%`. Its value is exact. A longer exponent is refused, and so is one in a fraction.
+
+### Names
+
+Each station needs a name of its own. When names are compared, case is ignored, the invisible characters that Unicode calls default-ignorable are left out, and then each run of white space counts as one space, or as none at either end. A name that's then empty, or the same as an earlier one, is refused. Inside a name, each run of white space that holds a line break or a tab prints as one space.
+
+### Rows that look misread
+
+A file that's typed by hand can be valid and still not say what you meant. So once the stations are accepted, a row that looks misread gets a note on standard error, with the line where it begins. A note is a guess, and changes neither the report nor the exit code.
+
+- **Several lines were read as one cell.** All that's between two quote marks is one cell, so a lone `"` as a ditto mark in two rows loses a station. The note comes if a cell below the headings holds both a line break and the file's separator. So a real note of several lines brings it too, if it has that separator. It misses rows that a stray quote mark pulls into a heading.
+- **A number with a decimal comma has to be quoted.** Under `station,stop,restart,notes`, the row `Cutting,1,5%,25%` is a stop of 1, a restart of 5% and a note. In a file of commas, each chance or speed that's read is tried joined to the next cell, comma included, with the later cells moved left and the last one empty. The note comes if that gives a valid station with other numbers. So `A,0,1,1` brings it too, even if the last `1` really is a note, or a speed without `--speeds`. It misses a row that needs two joins to be valid, such as `Cutting,1,5%,2,5%` under two spare columns, and a comma in a name or another cell. A file of semicolons never gets it.
 
 ## How a period goes
 
@@ -185,4 +207,4 @@ The proofs are about the figures that the command works out, and not the text of
 - The two notes on rows that look misread, and comparing and printing names. Generated sheets have stray quote marks, unquoted decimal commas, and names with every kind of white space and with invisible characters.
 - That the report says today's placement can't be kept exactly when it's larger than the room, and the line on standard error that goes with it.
 - The warning of a long wait, which is an estimate from timed runs.
-- Writing the report: sorting the placements best first, reaching lowest terms, turning a figure into decimals or a percentage, and putting it in its place. Whole reports are compared with ones that were worked out by hand or by a separate program.
+- Writing the report: sorting the placements best first, reaching lowest terms, turning a figure into decimals or a percentage, and putting it in its place. Whole reports are compared with the ones in src/end_to_end/reports, most of which were worked out by hand or by a separate program.
